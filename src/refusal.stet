@@ -1,0 +1,23 @@
+// Why a request was refused. A refused request changes nothing.
+import ./village
+
+pub type Refusal =
+  | unknown_command
+  | usage(Text)
+  | bad_name
+  | bad_password(Text)
+  | name_taken
+  | too_many_villages
+  | too_fast
+
+pub fn Refusal.explanation(self) -> Text {
+  match self {
+    :unknown_command => "that isn't a command. Try: help"
+    :usage(form) => "write it like this: {form}"
+    :bad_name => "a name is 1 to {village.max_name_size} letters, from a to z."
+    :bad_password(reason) => "{reason}."
+    :name_taken => "a village already has that name."
+    :too_many_villages => "the mountain has no room for another village."
+    :too_fast => "too many of those have come from your address. Wait a little."
+  }
+}
