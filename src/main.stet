@@ -34,5 +34,8 @@ fn main() {
   options = cli.read<Options>("mountain-die")
   account.reserve_hash_memory()
   folder: Path = options.data?.path() else "data"
-  with saved_state.Store = database.open_in(folder) { database.upkeep().run(() => serve(options)) }
+  var recent_logins = account.MemoryLoginCache.new()
+  with saved_state.Store = database.open_in(folder), account.LoginCache = edit recent_logins {
+    database.upkeep().run(() => serve(options))
+  }
 }

@@ -73,6 +73,7 @@ test "a village survives a power failure" {
     start([])
     connect("rival")
     expect send("rival", "found ASH another-secret") == "No: a village already has that name."
+    expect send("rival", "login Ash tumbling-barn").starts_with("Welcome back to ash.")
   })
 }
 
@@ -94,5 +95,27 @@ test "when two players want a name at once, one gets it" {
     )
     expect replies.count(reply => reply.starts_with("You founded ash.")) == 1
     expect replies.has("No: a village already has that name.")
+  })
+}
+
+test "a wrong name or password ends the connection" {
+  with_server(() => {
+    found("ash")
+    connect("thief")
+    reply =
+      write_bytes("thief", each("login ash Tumbling-barn\n", "login elm tumbling-barn\n"), 10s)
+    expect reply.bytes() == "No: that name and password don't match.\n\n"
+    expect reply.is_closed()
+  })
+}
+
+test "one address can't found villages without end" {
+  with_server(() => {
+    connect("crowd")
+    for _ in 0..60 {
+      expect not send("crowd", "found ash tumbling-barn").contains("too many")
+    }
+
+    expect send("crowd", "found elm tumbling-barn").starts_with("No: too many of those")
   })
 }

@@ -2,7 +2,11 @@
 import ./refusal { Refusal }
 import ./village { Name }
 
-pub type Request = found(name: Name, password: Text) | quit
+pub type Request =
+  | found(name: Name, password: Text)
+  | log_in(name: Name, password: Text)
+  | help
+  | quit
 
 pub fn parse(line: [u8]) -> Request {
   text = line.utf8() else fail Refusal.unknown_command
@@ -12,6 +16,11 @@ pub fn parse(line: [u8]) -> Request {
       (name, password) = parse_credentials(verb, rest)
       :found(name, password)
     }
+    "login" => {
+      (name, password) = parse_credentials(verb, rest)
+      :log_in(name, password)
+    }
+    "help" => alone(verb, rest, :help)
     "quit" => alone(verb, rest, :quit)
     else => fail Refusal.unknown_command
   }

@@ -8,6 +8,7 @@ pub type Refusal =
   | bad_password(Text)
   | name_taken
   | too_many_villages
+  | wrong_login
   | too_fast
 
 pub fn Refusal.explanation(self) -> Text {
@@ -18,6 +19,7 @@ pub fn Refusal.explanation(self) -> Text {
     :bad_password(reason) => "{reason}."
     :name_taken => "a village already has that name."
     :too_many_villages => "the mountain has no room for another village."
+    :wrong_login => "that name and password don't match."
     :too_fast => "too many of those have come from your address. Wait a little."
   }
 }

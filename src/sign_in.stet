@@ -1,5 +1,7 @@
-// Gives a village a password.
+// Gives a village a password, and checks it when its player comes back.
+import net
 import server/account
+import server/credentials
 import server/rate
 import server/rules
 import ./refusal { Refusal }
@@ -18,4 +20,20 @@ pub fn found(source: u64, name: Name, password: Str) {
   }
 
   database.change(rules.no_caller(), (state, _) => state.found(name, hash))
+}
+
+pub fn log_in(socket: net.Conn, name: Name, password: Str) {
+  given = credentials.wrap_password(name, password)
+  match account.authenticate_conn(socket, given, claimed => find_account(claimed)) {
+    :known(_) => {}
+    :unknown | :bad | :expired | :bad_with_reason(_) => fail Refusal.wrong_login
+    :down => fail Refusal.too_fast
+    :failed(failure) => fail failure
+  }
+}
+
+// Returns the village's name, its password's hash and its role, which is the same for everyone.
+fn find_account(name: Str) -> (Text, Text, Int)? {
+  village = try database.state().villages.get(try Name.of(name))
+  (name, village.password_hash, 0)
 }

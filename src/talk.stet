@@ -4,9 +4,11 @@ import net
 import tasks
 import server/account
 import server/listener
+import ./manual
 import ./protocol { Request }
 import ./refusal { Refusal }
 import ./sign_in
+import ./village { Name }
 
 const max_line_size = 512
 
@@ -20,22 +22,30 @@ pub const options: listener.Options = listener.Options {
 const greeting = """
   THE MOUNTAIN DIE
   A die the size of a barn waits on the ridge. Bring it over your fields, six side down.
+  Begin with one of:  help  |  found NAME PASSWORD  |  login NAME PASSWORD
   """
 
-type Session { source: u64, has_sent_command: Bool = false, is_over: Bool = false }
+type Session {
+  village: Name? = none,  // This is none until the player has signed in.
+  has_sent_command: Bool = false,
+  is_over: Bool = false,
+}
 
 pub fn handle_connection(edit connection: listener.Connection) {
-  var session = Session { source: connection.source() }
+  var session = Session {}
   connection.send("{greeting}\n\n")
   while not session.is_over {
     connection.mark_idle()  // A shutdown doesn't wait for a connection that is between requests.
     line = connection.read_line(max_line_size)
     if line.trim().is_empty() { continue }
-    connection.send("{session.respond(line)}\n\n")
+    connection.send("{session.respond(connection, line)}\n\n")
+
+    // A player may just watch.
+    if session.village is not none { connection.idle_timeout = forever }
   }
 }
 
-fn Session.respond(edit self, line: [u8]) -> Text {
+fn Session.respond(edit self, connection: listener.Connection, line: [u8]) -> Text {
   request = protocol.parse(line) catch refusal {
     // A player may mistype, but a client that opens with something else may be speaking another
     // protocol, and its later lines mustn't run as commands.
@@ -44,20 +54,30 @@ fn Session.respond(edit self, line: [u8]) -> Text {
   }
 
   @has_sent_command = true
-  @carry_out(request) catch e {
+  @carry_out(connection, request) catch e {
     match e {
-      Refusal(refusal) => refuse(refusal)
+      Refusal(refusal) => {
+        if refusal is :wrong_login { @is_over = true }
+        refuse(refusal)
+      }
       error.Error(failure) => apologize(failure)
     }
   }
 }
 
-fn Session.carry_out(edit self, request: Request) -> Text {
+fn Session.carry_out(edit self, connection: listener.Connection, request: Request) -> Text {
   match request {
     :found(name, password) => {
-      sign_in.found(@source, name, password)
+      sign_in.found(connection.source(), name, password)
+      @village = name
       "You founded {name}."
     }
+    :log_in(name, password) => {
+      sign_in.log_in(connection.socket, name, password)
+      @village = name
+      "Welcome back to {name}."
+    }
+    :help => manual.commands
     :quit => {
       @is_over = true
       "Goodbye."
