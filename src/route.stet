@@ -1,0 +1,113 @@
+// Where the die goes. This module knows nothing of faces, fields or villages, and uses no port, so
+// only slope, momentum and barriers can steer it.
+import ./grid { Column, Direction, opposite, Plot, valley_row }
+import ./ground { height, Works }
+
+pub const max_momentum = 5
+const first_momentum = 2
+
+// This outweighs any natural slope, together with any momentum.
+const chute_slope = 100
+
+type Momentum = Int where 0 <= it <= max_momentum
+
+// The die as it lands on a plot.
+data Motion { plot: Plot, heading: Direction, momentum: Momentum }
+
+// One tip of the die. It crushes the work on the plot that it lands on, if there is one, and may
+// then strike a bank beside that plot.
+pub data Tip { heading: Direction, onto: Plot, has_crushed_work: Bool, struck_bank: Plot? }
+
+// Every tip uses some of this up, which is why no ring of chutes can keep the die going.
+spec fn Motion.energy(self) -> Int { height(@plot) + @momentum }
+
+// Returns none at the edge of the map, or if the die lacks the momentum.
+fn Motion.tipped(self, heading: Direction) -> Motion? {
+  claim if result is some(next) { follows(self, next) }
+  claim if heading is :south and @plot.row < valley_row { result is not none }
+
+  proof ground.south_is_downhill(@plot)
+  plot = try @plot.neighbor(heading)
+  momentum = @momentum + height(@plot) - height(plot) - 1
+  if momentum < 0 { return none }
+  Motion { plot, heading, momentum: min(momentum, max_momentum) }
+}
+
+spec fn follows(motion: Motion, next: Motion) -> Bool {
+  motion.plot.neighbor(next.heading) == next.plot and next.energy() < motion.energy()
+}
+
+// How strongly the die is drawn toward its next plot.
+fn pull(works: Works, motion: Motion, next: Motion) -> Int {
+  var total = height(motion.plot) - height(next.plot)
+  if works.get(motion.plot) == :chute(next.heading) { total += chute_slope }
+  if next.heading == motion.heading { total += motion.momentum / 2 }
+  if next.heading == opposite(motion.heading) { total -= motion.momentum / 2 }
+  total
+}
+
+// Returns the die's next landing, and the bank that it strikes first, if one is in its way. If
+// banks block every way, it goes through the one that it struck.
+fn steer(works: Works, motion: Motion) -> (Motion, Plot?) {
+  require motion.plot.row < valley_row
+  claim never panics
+  claim follows(motion, result.0)
+  claim if result.1 is some(plot) { works.get(plot) == :bank }
+
+  ways = Direction.all.filter_map(heading => motion.tipped(heading))
+  wanted = ways.max_by(way => pull(works, motion, way)) else panic("south is always downhill")
+  if works.get(wanted.plot) != :bank { return (wanted, none) }
+
+  open_ways = ways.filter(way => works.get(way.plot) != :bank)
+  (open_ways.max_by(way => pull(works, motion, way)) else wanted, wanted.plot)
+}
+
+pub spec fn is_unbroken(tips: [Tip]) -> Bool {
+  every i in 1..tips.size { tips[i - 1].onto.neighbor(tips[i].heading) == tips[i].onto }
+}
+
+pub spec fn meets(tips: [Tip], plot: Plot) -> Bool {
+  any tip in tips { tip.onto == plot or tip.struck_bank == plot }
+}
+
+// Sends the die from a gate on the ridge to the valley, and removes the works that it crushes.
+pub fn tumble(edit works: Works, gate: Column) -> List<Tip> uses nothing {
+  // Whatever is built, the die reaches the valley, one plot at a time.
+  claim terminates
+  claim result.last() is some(last) and last.onto.row == valley_row
+  claim is_unbroken(result)
+
+  // It crushes the works that it meets, and no others.
+  claim every plot: Plot {
+    works.get(plot) == if meets(result, plot) { none } else { (old works).get(plot) }
+  }
+
+  var tips = List<Tip>()
+  var motion = Motion {
+    plot: Plot { column: gate, row: 0 },
+    heading: :south,
+    momentum: first_momentum,
+  }
+
+  while motion.plot.row < valley_row {
+    decreases motion.energy()
+    invariant is_unbroken(tips)
+    invariant if tips.last() is some(last) { last.onto.neighbor(motion.heading) == motion.plot }
+    invariant every plot: Plot {
+      works.get(plot) == if meets(tips, plot) { none } else { (old works).get(plot) }
+    }
+
+    (next, struck_bank) = steer(works, motion)
+    tips.push(crush(edit works, motion, struck_bank))
+    motion = next
+  }
+
+  tips.push(crush(edit works, motion, none))
+  tips
+}
+
+fn crush(edit works: Works, motion: Motion, struck_bank: Plot?) -> Tip {
+  has_crushed_work = works.swap_remove(motion.plot) is not none
+  if struck_bank is some(plot) { _ = works.swap_remove(plot) }
+  Tip { heading: motion.heading, onto: motion.plot, has_crushed_work, struck_bank }
+}
