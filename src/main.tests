@@ -119,3 +119,33 @@ test "one address can't found villages without end" {
     expect send("crowd", "found elm tumbling-barn").starts_with("No: too many of those")
   })
 }
+
+// ## Fields
+
+test "a visitor may look, but not give orders" {
+  with_server(() => {
+    connect("visitor")
+    expect send("visitor", "map").lines().all(line => line.size <= 80)
+    expect send("visitor", "claim F5").starts_with("No: you need a village first")
+  })
+}
+
+test "the map tells a village's own fields from a rival's" {
+  with_server(() => {
+    found("ash")
+    expect send("ash", "claim B5").starts_with("You claimed B5, for ")
+    expect send("ash", "map").contains("\n 5 | 50   50*  50   50 ")
+    found("elm")
+    expect send("elm", "map").contains("\n 5 | 50   50a  50   50 ")
+  })
+}
+
+test "when two villages claim a field at once, one gets it" {
+  with_server(() => {
+    names = ["ash", "elm"]
+    for name in names { found(name) }
+    replies = simulate(only: [], () => tasks.map(names, name => send(name, "claim F5")))
+    expect replies.count(reply => reply.contains("You claimed F5")) == 1
+    expect replies.count(reply => reply.contains("No: F5 is a field of")) == 1
+  })
+}

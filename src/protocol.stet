@@ -1,10 +1,14 @@
 // Turns a player's line into a request. Case matters only in a password.
+import ./grid { Plot }
+import ./order { Order }
 import ./refusal { Refusal }
 import ./village { Name }
 
 pub type Request =
   | found(name: Name, password: Text)
   | log_in(name: Name, password: Text)
+  | give(List<Order>)
+  | map
   | help
   | quit
 
@@ -20,9 +24,10 @@ pub fn parse(line: [u8]) -> Request {
       (name, password) = parse_credentials(verb, rest)
       :log_in(name, password)
     }
+    "map" => alone(verb, rest, :map)
     "help" => alone(verb, rest, :help)
     "quit" => alone(verb, rest, :quit)
-    else => fail Refusal.unknown_command
+    else => :give(parse_orders(text))
   }
 }
 
@@ -43,3 +48,17 @@ fn parse_credentials(verb: Str, text: Str) -> (Name, Text) {
   if password.is_empty() { fail Refusal.usage("{verb} NAME PASSWORD") }
   (Name.of(name) else fail Refusal.bad_name, password)
 }
+
+fn parse_orders(text: Str) -> List<Order> {
+  text.lower_ascii().split(',').map(part => parse_order(part))
+}
+
+fn parse_order(text: Str) -> Order {
+  match text.words().list() {
+    ["claim", plot] => :claim(parse_plot(plot))
+    ["claim", ..] => fail Refusal.usage("claim PLOT")
+    else => fail Refusal.unknown_command
+  }
+}
+
+fn parse_plot(label: Str) -> Plot { Plot.parse(label) else fail Refusal.bad_plot }

@@ -1,5 +1,6 @@
 // Why a request was refused. A refused request changes nothing.
-import ./village
+import ./grid { Plot }
+import ./village { Name }
 
 pub type Refusal =
   | unknown_command
@@ -10,6 +11,11 @@ pub type Refusal =
   | too_many_villages
   | wrong_login
   | too_fast
+  | not_signed_in
+  | bad_plot
+  | bare_rock(Plot)
+  | held(plot: Plot, owner: Name)
+  | short_of_grain(missing: Int)
 
 pub fn Refusal.explanation(self) -> Text {
   match self {
@@ -21,5 +27,10 @@ pub fn Refusal.explanation(self) -> Text {
     :too_many_villages => "the mountain has no room for another village."
     :wrong_login => "that name and password don't match."
     :too_fast => "too many of those have come from your address. Wait a little."
+    :not_signed_in => "you need a village first: found NAME PASSWORD, or login NAME PASSWORD"
+    :bad_plot => "a plot is a column and a row, from A1 to M16."
+    :bare_rock(plot) => "{plot.label()} is bare rock. Try further down."
+    :held(plot, owner) => "{plot.label()} is a field of {owner}."
+    :short_of_grain(missing) => "that takes {missing} more grain than you have."
   }
 }

@@ -4,10 +4,14 @@ import net
 import tasks
 import server/account
 import server/listener
+import server/rules
+import ./chart
 import ./manual
 import ./protocol { Request }
 import ./refusal { Refusal }
+import ./report
 import ./sign_in
+import ./state { database }
 import ./village { Name }
 
 const max_line_size = 512
@@ -77,6 +81,12 @@ fn Session.carry_out(edit self, connection: listener.Connection, request: Reques
       @village = name
       "Welcome back to {name}."
     }
+    :give(orders) => {
+      name = @signed_in()
+      cost = database.change(rules.no_caller(), (state, _) => state.give_orders(name, orders))
+      report.receipt(orders, cost)
+    }
+    :map => chart.relief(database.state().mountain, @village)
     :help => manual.commands
     :quit => {
       @is_over = true
@@ -84,6 +94,8 @@ fn Session.carry_out(edit self, connection: listener.Connection, request: Reques
     }
   }
 }
+
+fn Session.signed_in(self) -> Name { @village else fail Refusal.not_signed_in }
 
 fn refuse(refusal: Refusal) -> Text { "No: {refusal.explanation()}" }
 

@@ -1,0 +1,40 @@
+// Draws the mountain in plain ASCII, to fit a terminal of 80 columns.
+import ./grid { column_count, Plot, row_count }
+import ./ground
+import ./mountain { Mountain }
+import ./village { Name }
+
+pub fn relief(mountain: Mountain, viewer: Name?) -> Text {
+  chart = draw(mountain, viewer, plot => "{ground.height(plot)}")
+  "{chart}\n42 height   {legend}"
+}
+
+const legend = "* your field   a-z a rival's"
+
+// `caption` gives the first two characters of a plot's cell.
+fn draw(mountain: Mountain, viewer: Name?, caption: fn(Plot) -> Text) -> Text {
+  var header = ""
+  for column in 0..column_count { header.add("    {grid.column_letter(column)}") }
+
+  var lines: List<Text> = ["  {header}"]
+  for row in 0..row_count {
+    var line = "{row + 1} |".pad_start(4)
+    for column in 0..column_count {
+      plot = Plot { column, row }
+      line.add(" {caption(plot)}{marks(mountain, viewer, plot).pad_end(2)}")
+    }
+
+    lines.push("{line}|")
+  }
+
+  lines.join("\n")
+}
+
+fn marks(mountain: Mountain, viewer: Name?, plot: Plot) -> Text {
+  var text = ""
+  if mountain.fields.get(plot) is some(owner) {
+    text.add(if viewer == owner { "*" } else { owner.first_bytes(1) })
+  }
+
+  text
+}

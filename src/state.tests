@@ -1,0 +1,33 @@
+import ./protocol
+
+fn two_villages() -> State {
+  var state = State.new()
+  state.found("ash", "hash")
+  state.found("elm", "hash")
+  state
+}
+
+// As in the store, the orders edit a draft, which is kept only if they succeed.
+fn State.order(edit self, name: Name, line: Str) -> Cost {
+  :give(orders) = protocol.parse(line) else panic("those aren't orders")
+  var draft = copy self
+  cost = draft.give_orders(name, orders)
+  self = draft
+  cost
+}
+
+// ## Fields
+
+test "a first field is free, and a second takes grain" {
+  var state = two_villages()
+  expect state.order("ash", "claim F5").grain == 0
+  expect state.order("ash", "claim F6") fails :short_of_grain(5)
+  expect state.order("ash", "claim G6") fails :short_of_grain(10)
+}
+
+test "rock, and a field that's held, can't be claimed" {
+  var state = two_villages()
+  _ = state.order("ash", "claim F5")
+  expect state.order("elm", "claim F4") fails :bare_rock(_)
+  expect state.order(each("ash", "elm"), "claim F5") fails :held(_, "ash")
+}
