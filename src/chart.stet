@@ -1,12 +1,23 @@
 // Draws the mountain in plain ASCII, to fit a terminal of 80 columns.
 import ./grid { column_count, Plot, row_count }
 import ./ground
+import ./harvest { Descent }
 import ./mountain { Mountain }
 import ./village { Name }
 
 pub fn relief(mountain: Mountain, viewer: Name?) -> Text {
   chart = draw(mountain, viewer, plot => "{ground.height(plot)}")
   "{chart}\n42 height   {legend}"
+}
+
+// Shows the face that the die first presses into each plot.
+pub fn path(mountain: Mountain, descent: Descent, viewer: Name?) -> Text {
+  chart = draw(mountain, viewer, plot => {
+    landing = descent.landings.first_where(each => each.tip.onto == plot) else return " ."
+    "@{landing.die.bottom}"
+  })
+
+  "{chart}\n@6 the face down   {legend}"
 }
 
 const legend = "* your field   a-z a rival's"

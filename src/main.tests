@@ -149,3 +149,17 @@ test "when two villages claim a field at once, one gets it" {
     expect replies.count(reply => reply.contains("No: F5 is a field of")) == 1
   })
 }
+
+// ## Descents
+
+test "the lookout shows the path, the faces and who will be paid" {
+  with_server(() => {
+    found("ash")
+    _ = send("ash", "claim F8")
+    forecast = send("ash", "forecast")
+    expect forecast.starts_with("Descent 1 starts above column F, with 6 down, 2 to the south")
+    expect forecast.contains("\n 8 |  .    .    .    .    .   @6*   . ")
+    expect forecast.contains("\nHarvest: ash 6 (F8 6).")
+    expect forecast.lines().all(line => line.size <= 80)
+  })
+}

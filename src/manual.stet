@@ -4,6 +4,7 @@ pub const commands = """
   found NAME PASSWORD   start a village (the password travels unencrypted)
   login NAME PASSWORD   come back to it
   map                   the mountain, with its heights
+  forecast              the die's next path, with its faces and harvests
   claim F9              take a field. Your first is free
   help, quit
   """

@@ -1,16 +1,26 @@
 // The mountain as it stands between two descents.
 import server/store
-import ./grid { Direction, Plot }
+import ./die { Die }
+import ./grid { Column, Direction, Plot }
+import ./ground { Works }
+import ./harvest { Descent, Fields }
 import ./refusal { Refusal }
+import ./route
 import ./village { Name }
 
 pub const rock_rows = 4  // Nothing grows this high, which leaves room to steer above every field.
 pub const grain_per_field_held = 5
 
-// The village that holds each field.
-pub type Fields = Map<Plot, Name>
+// The gate moves this many columns each time, so that every column gets its turn.
+const gate_stride = 5
+const first_gate = 5
 
-pub type Mountain { pub readonly fields: Fields = Map() }
+pub type Mountain {
+  pub readonly fields: Fields = Map(),
+  pub readonly works: Works = Map(),
+  pub readonly die: Die = Die.new(),
+  pub readonly descents: Size = 0,
+}
 
 pub Mountain is store.Row
 
@@ -33,4 +43,30 @@ pub fn Mountain.field_price(self, name: Name, plot: Plot) -> Size {
 pub fn Mountain.grant_field(edit self, name: Name, plot: Plot) {
   if plot.row < rock_rows { fail Refusal.bare_rock(plot) }
   @fields[plot] = name
+}
+
+// ## Descents
+
+pub fn Mountain.gate(self) -> Column { (first_gate + @descents * gate_stride) % grid.column_count }
+
+// Rolls the die to the valley, and carries it back to the ridge just as it lies.
+pub fn Mountain.descend(edit self) -> Descent uses nothing {
+  claim route.is_unbroken(result.landings.map(landing => landing.tip))
+  claim harvest.rolls_from(old @die, result.landings)
+  claim result.landings.last()?.die == @die
+  claim harvest.pays_first_touches(@fields, result.landings)
+  claim harvest.pays_no_field_twice(result.landings)
+  claim identical(@fields, old @fields)
+
+  gate = @gate()
+  landings = harvest.reap(@die, route.tumble(edit @works, gate), @fields)
+  @die = landings.last()?.die else panic("the die always lands")
+  @descents += 1
+  Descent { number: @descents, landings }
+}
+
+// The lookout runs the real descent on a copy, so the two can't differ.
+pub fn Mountain.forecast(self) -> Descent {
+  var imagined = copy self
+  imagined.descend()
 }

@@ -9,6 +9,7 @@ pub type Request =
   | log_in(name: Name, password: Text)
   | give(List<Order>)
   | map
+  | forecast
   | help
   | quit
 
@@ -25,6 +26,7 @@ pub fn parse(line: [u8]) -> Request {
       :log_in(name, password)
     }
     "map" => alone(verb, rest, :map)
+    "forecast" => alone(verb, rest, :forecast)
     "help" => alone(verb, rest, :help)
     "quit" => alone(verb, rest, :quit)
     else => :give(parse_orders(text))

@@ -87,6 +87,7 @@ fn Session.carry_out(edit self, connection: listener.Connection, request: Reques
       report.receipt(orders, cost)
     }
     :map => chart.relief(database.state().mountain, @village)
+    :forecast => report.forecast(database.state().mountain, @village)
     :help => manual.commands
     :quit => {
       @is_over = true
