@@ -12,7 +12,14 @@ pub data Landing { tip: Tip, die: Die, paid_to: Name? }
 
 pub data Descent { number: Size, landings: List<Landing> }
 
+// The faces that a village's fields were paid for.
+pub spec fn yield_for(name: Name, landings: [Landing]) -> Int {
+  landings.filter(landing => landing.paid_to == name).sum(landing => landing.die.bottom)
+}
+
 pub fn Descent.harvest_of(self, name: Name) -> Int {
+  claim result == yield_for(name, @landings)
+
   @landings.sum(landing => if landing.paid_to == name { landing.die.bottom } else { 0 })
 }
 

@@ -1,4 +1,4 @@
-// mountain-die --listen HOST:PORT [--data DIR]
+// mountain-die --listen HOST:PORT [--data DIR] [--every DURATION]
 //
 // The server of The Mountain Die. README.md has the rules and the commands.
 import cli
@@ -10,10 +10,14 @@ import server/listener
 import server/saved_state
 import ./state { database }
 import ./talk
+import ./timekeeper
+
+type Interval = Duration where it >= 1s, "has to be at least 1s"
 
 data Options is cli.Cli {
-  listen: net.Address,  // where players connect
-  data: cli.File?,      // the folder that holds the game (data by default)
+  listen: net.Address,   // where players connect
+  data: cli.File?,       // the folder that holds the game (data by default)
+  every: Interval = 3m,  // the time between descents
 }
 
 fn serve(options: Options) {
@@ -25,6 +29,7 @@ fn serve(options: Options) {
     port => Console.line("listening on {address.line_with_port(port)}"),
     connection => talk.handle_connection(edit connection),
     talk.send_goodbye,
+    background: () => timekeeper.run(options.every),
   )
   if not has_listened { tasks.quit(1) }
 }

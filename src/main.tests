@@ -1,11 +1,13 @@
 // These tests run the real main on a simulated network, disk and clock.
 import tasks
-import server/scenarios { checkpoint, power_loss, send_sigterm, start, write_bytes }
+import server/scenarios {
+  checkpoint, power_loss, send_sigterm, set_disk_fault, start, wait, write_bytes,
+}
 
 with scenarios
 
 fn with_server(scenario: fn()) {
-  scenarios.run(main, settings: ["--listen", "127.0.0.1:8090"], scenario)
+  scenarios.run(main, settings: ["--listen", "127.0.0.1:8090", "--every", "30s"], scenario)
 }
 
 // Returns what arrives on the named connection within a second. The first use of a name opens it.
@@ -161,5 +163,51 @@ test "the lookout shows the path, the faces and who will be paid" {
     expect forecast.contains("\n 8 |  .    .    .    .    .   @6*   . ")
     expect forecast.contains("\nHarvest: ash 6 (F8 6).")
     expect forecast.lines().all(line => line.size <= 80)
+  })
+}
+
+// Logs in on a new connection, and returns the village's status.
+fn status_after_login(name: Str) -> Text {
+  client = "{name} again"
+  connect(client)
+  send(client, "login {name} tumbling-barn")
+}
+
+test "the die rolls on time, and pays what was forecast" {
+  with_server(() => {
+    for name in ["ash", "elm"] { found(name) }
+    _ = send("elm", "claim F8")
+    wait(25s)
+    expect send("elm", "status").contains("harvested 0 in all")
+    wait(5s)
+    expect send("elm", "status").contains("You have 6 grain")
+    expect send("elm", "villages") == "1. elm: 6 harvested, 1 field\n2. ash: 0 harvested, 0 fields"
+  })
+}
+
+test "whatever fails during a descent, the field is paid exactly once" {
+  with_server(() => {
+    found("ash")
+    _ = send("ash", "claim F8")
+    wait(28s)
+    simulate(() => wait(3s))
+    wait(6s)
+
+    // Descents 2 and 3 miss F8, so it doesn't matter if recovering took a while.
+    expect status_after_login("ash").contains("harvested 6 in all")
+  })
+}
+
+test "a descent that can't be saved waits until it can" {
+  with_server(() => {
+    found("ash")
+    _ = send("ash", "claim F8")
+    set_disk_fault(:full)
+    wait(40s)
+    expect send("ash", "status").ends_with("0 in all.\nYour fields: F8\nThe die is about to roll.")
+
+    set_disk_fault(:ok)
+    wait(6s)
+    expect send("ash", "status").contains("harvested 6 in all")
   })
 }

@@ -6,5 +6,7 @@ pub const commands = """
   map                   the mountain, with its heights
   forecast              the die's next path, with its faces and harvests
   claim F9              take a field. Your first is free
+  status                what you have, and when the die rolls
+  villages              who has harvested most
   help, quit
   """

@@ -10,6 +10,8 @@ pub type Request =
   | give(List<Order>)
   | map
   | forecast
+  | status
+  | villages
   | help
   | quit
 
@@ -27,6 +29,8 @@ pub fn parse(line: [u8]) -> Request {
     }
     "map" => alone(verb, rest, :map)
     "forecast" => alone(verb, rest, :forecast)
+    "status" => alone(verb, rest, :status)
+    "villages" => alone(verb, rest, :villages)
     "help" => alone(verb, rest, :help)
     "quit" => alone(verb, rest, :quit)
     else => :give(parse_orders(text))

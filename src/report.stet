@@ -1,10 +1,47 @@
 // Puts the game into words.
 import ./chart
+import ./grid
 import ./harvest { Descent }
 import ./mountain { Mountain }
 import ./order { Cost, Order }
+import ./state { State }
 import ./village { Name }
-import ./grid
+
+const ranks_shown = 20
+
+// ## Villages
+
+pub fn status(state: State, name: Name, now: Moment) -> Text {
+  village = state.village(name)
+  fields = state.mountain.fields_of(name).map(plot => plot.label())
+  holdings = if fields.is_empty() {
+    "none yet. The first is free, as in: claim F8"
+  } else {
+    fields.join(" ")
+  }
+
+  """
+    You have {village.grain} grain, and have harvested {village.harvested} in all.
+    Your fields: {holdings}
+    {countdown(state, now)}
+    """
+}
+
+// Shows the leaders, and the viewer's own village wherever it ranks.
+pub fn ranking(state: State, viewer: Name?) -> Text {
+  var scores = state.villages.all().map(row => (row.key(), row.value().harvested))
+  if scores.is_empty() { return "Nobody has founded a village yet." }
+  scores.sort_by_int(((_, harvested)) => -harvested)
+
+  var lines = List<Text>()
+  for index, (name, harvested) in scores {
+    if index >= ranks_shown and viewer != name { continue }
+    fields = state.mountain.fields_of(name).size.with_noun("field", "fields")
+    lines.push("{index + 1}. {name}: {harvested} harvested, {fields}")
+  }
+
+  lines.join("\n")
+}
 
 // ## Orders
 
@@ -23,13 +60,22 @@ pub fn receipt(orders: [Order], cost: Cost) -> Text {
 
 // ## Descents
 
-pub fn forecast(mountain: Mountain, viewer: Name?) -> Text {
+fn countdown(state: State, now: Moment) -> Text {
+  due = state.next_descent_at else return "The first descent hasn't been called yet."
+  if due <= now { return "The die is about to roll." }
+  seconds = (due - now).ms().ceil_div(1000)
+  "The die rolls in {seconds / 60}:{(seconds % 60).zero_pad(2)}."
+}
+
+pub fn forecast(state: State, viewer: Name?, now: Moment) -> Text {
+  mountain = state.mountain
   descent = mountain.forecast()
   die = mountain.die
   """
     Descent {descent.number} starts above column {grid.column_letter(mountain.gate())}, with {die.bottom} down, {die.south} to the south and {die.east} to the east.
     {chart.path(mountain, descent, viewer)}
     Harvest: {harvests(descent)}.
+    {countdown(state, now)}
     """
 }
 

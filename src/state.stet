@@ -2,6 +2,7 @@
 // doesn't have to undo its earlier edits.
 import server/saved_state
 import server/store
+import ./harvest { Descent }
 import ./mountain { Mountain }
 import ./order { Cost, Order }
 import ./refusal { Refusal }
@@ -12,6 +13,7 @@ const max_villages = 10_000
 pub type State {
   pub readonly villages: store.Table<Name, Village> = store.Table(max_rows: max_villages),
   pub readonly mountain: Mountain = Mountain.new(),
+  pub readonly next_descent_at: Moment? = none,  // This is none until the server first starts.
 }
 
 pub State is store.Tables
@@ -63,4 +65,53 @@ fn State.carry_out(edit self, name: Name, order: Order) -> Cost {
       Cost { grain }
     }
   }
+}
+
+// ## Descents
+
+// A descent that's more than an interval away means that the clock or the interval was changed.
+pub fn State.needs_timekeeper(self, now: Moment, interval: Duration) -> Bool {
+  due = @next_descent_at else return true
+  now >= due or due - now > interval
+}
+
+// Descents that were missed while the server was down aren't made up.
+pub fn State.keep_time(edit self, now: Moment, interval: Duration) {
+  if not @needs_timekeeper(now, interval) { return }
+  if @next_descent_at is some(due) and now >= due { _ = @descend() }
+  @next_descent_at = now + interval
+}
+
+fn State.descend(edit self) -> Descent {
+  // What the lookout forecast is what happens.
+  claim result == (old @mountain).forecast()
+
+  // Each village gets just what its fields yielded.
+  claim every name: Name {
+    if (old @villages).get(name) is some(before) {
+      has_gained(before, @villages.get(name), harvest.yield_for(name, result.landings))
+    }
+  }
+
+  descent = @mountain.descend()
+  for at, landing in descent.landings {
+    invariant every name: Name {
+      if (old @villages).get(name) is some(before) {
+        has_gained(before, @villages.get(name), harvest.yield_for(name, descent.landings[..at]))
+      }
+    }
+
+    owner = landing.paid_to else continue
+    var village = @village(owner)
+    village.gather(landing.die.bottom)
+    @villages.put(owner, village)
+  }
+
+  descent
+}
+
+spec fn has_gained(before: Village, after: Village?, grain: Int) -> Bool {
+  after is some(now)
+    and now.grain == before.grain + grain
+    and now.harvested == before.harvested + grain
 }

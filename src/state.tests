@@ -31,3 +31,36 @@ test "rock, and a field that's held, can't be claimed" {
   expect state.order("elm", "claim F4") fails :bare_rock(_)
   expect state.order(each("ash", "elm"), "claim F5") fails :held(_, "ash")
 }
+
+test "grain buys a field, and the score stays" {
+  var state = two_villages()
+  _ = state.order("ash", "claim F8")
+  _ = state.descend()
+  expect state.order("ash", "claim F9").grain == 5
+  expect (state.village("ash").grain, state.village("ash").harvested) == (1, 6)
+  expect state.order("ash", "claim F10") fails :short_of_grain(9)
+}
+
+// ## Descents
+
+fn State.descents_at(edit self, since_start: Duration) -> Size {
+  @keep_time(Moment.epoch() + since_start, 3m)
+  @mountain.descents
+}
+
+test "the die rolls once when it's due, however late the timekeeper is" {
+  var state = State.new()
+  expect state.descents_at(0s) == 0
+  expect state.descents_at(179s) == 0
+  expect state.descents_at(3m) == 1
+  expect state.descents_at(3m) == 1
+  expect state.descents_at(24h) == 2
+  expect state.descents_at(24h + 1s) == 2
+}
+
+test "a clock that's set back delays the die by one interval at most" {
+  var state = State.new()
+  expect state.descents_at(24h) == 0
+  expect state.descents_at(0s) == 0
+  expect state.descents_at(3m) == 1
+}

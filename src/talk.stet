@@ -74,12 +74,12 @@ fn Session.carry_out(edit self, connection: listener.Connection, request: Reques
     :found(name, password) => {
       sign_in.found(connection.source(), name, password)
       @village = name
-      "You founded {name}."
+      "You founded {name}.\n{@status()}"
     }
     :log_in(name, password) => {
       sign_in.log_in(connection.socket, name, password)
       @village = name
-      "Welcome back to {name}."
+      "Welcome back to {name}.\n{@status()}"
     }
     :give(orders) => {
       name = @signed_in()
@@ -87,7 +87,9 @@ fn Session.carry_out(edit self, connection: listener.Connection, request: Reques
       report.receipt(orders, cost)
     }
     :map => chart.relief(database.state().mountain, @village)
-    :forecast => report.forecast(database.state().mountain, @village)
+    :forecast => report.forecast(database.state(), @village, Clock.now())
+    :status => @status()
+    :villages => report.ranking(database.state(), @village)
     :help => manual.commands
     :quit => {
       @is_over = true
@@ -97,6 +99,8 @@ fn Session.carry_out(edit self, connection: listener.Connection, request: Reques
 }
 
 fn Session.signed_in(self) -> Name { @village else fail Refusal.not_signed_in }
+
+fn Session.status(self) -> Text { report.status(database.state(), @signed_in(), Clock.now()) }
 
 fn refuse(refusal: Refusal) -> Text { "No: {refusal.explanation()}" }
 
