@@ -20,7 +20,7 @@ pub fn path(mountain: Mountain, descent: Descent, viewer: Name?) -> Text {
   "{chart}\n@6 the face down   {legend}"
 }
 
-const legend = "* your field   a-z a rival's"
+const legend = "* your field   a-z a rival's   < > v ^ chute   # bank"
 
 // `caption` gives the first two characters of a plot's cell.
 fn draw(mountain: Mountain, viewer: Name?, caption: fn(Plot) -> Text) -> Text {
@@ -45,6 +45,12 @@ fn marks(mountain: Mountain, viewer: Name?, plot: Plot) -> Text {
   var text = ""
   if mountain.fields.get(plot) is some(owner) {
     text.add(if viewer == owner { "*" } else { owner.first_bytes(1) })
+  }
+
+  match mountain.works.get(plot) {
+    some(:chute(direction)) => text.add(direction.arrow)
+    some(:bank) => text.add("#")
+    none => {}
   }
 
   text

@@ -6,8 +6,8 @@ import server/scenarios {
 
 with scenarios
 
-fn with_server(scenario: fn()) {
-  scenarios.run(main, settings: ["--listen", "127.0.0.1:8090", "--every", "30s"], scenario)
+fn with_server(interval: Str = "30s", scenario: fn()) {
+  scenarios.run(main, settings: ["--listen", "127.0.0.1:8090", "--every", interval], scenario)
 }
 
 // Returns what arrives on the named connection within a second. The first use of a name opens it.
@@ -149,6 +149,49 @@ test "when two villages claim a field at once, one gets it" {
     replies = simulate(only: [], () => tasks.map(names, name => send(name, "claim F5")))
     expect replies.count(reply => reply.contains("You claimed F5")) == 1
     expect replies.count(reply => reply.contains("No: F5 is a field of")) == 1
+  })
+}
+
+// ## Works
+
+test "orders that are refused partway change nothing" {
+  with_server(() => {
+    found("ash")
+    bare_map = send("ash", "map")
+    refused = each("claim A5, dig B5 e, bank B5", "claim A5, bank A6, claim A7")
+    expect send("ash", refused).starts_with("No: ")
+    expect send("ash", "map") == bare_map
+    expect send("ash", "status").contains(" 8 labor")
+  })
+}
+
+test "two connections can't spend the same labor" {
+  with_server(() => {
+    found("ash")
+    _ = status_after_login("ash")
+    (first, second) = simulate(
+      only: [],
+      () => tasks.all(
+        () => send("ash", "dig A5 e, dig A6 e, dig A7 e"),
+        () => send("ash again", "dig B5 e, dig B6 e, dig B7 e"),
+      ),
+    )
+    expect [first, second].count(reply => reply.contains("for 6 labor.")) == 1
+    expect [first, second].count(reply => reply.contains("No: that takes 4 more labor")) == 1
+  })
+}
+
+test "whatever fails, orders are built and paid for together, and confirmed ones are kept" {
+  // Recovering can take a minute, and a descent in that time would restore the labor.
+  with_server(interval: "1h", () => {
+    found("ash")
+    reply = simulate(() => send("ash", "dig A5 east, bank B5"))
+
+    status = status_after_login("ash")
+    map = send("ash again", "map")
+    was_saved = map.contains("\n 5 | 50>  50#  ") and status.contains(" 5 labor")
+    was_dropped = map.contains("\n 5 | 50   50   ") and status.contains(" 8 labor")
+    expect was_saved or (was_dropped and not reply.contains("You dug"))
   })
 }
 

@@ -2,7 +2,7 @@
 import server/store
 import ./die { Die }
 import ./grid { Column, Direction, Plot }
-import ./ground { Works }
+import ./ground { Work, Works }
 import ./harvest { Descent, Fields }
 import ./refusal { Refusal }
 import ./route
@@ -43,6 +43,23 @@ pub fn Mountain.field_price(self, name: Name, plot: Plot) -> Size {
 pub fn Mountain.grant_field(edit self, name: Name, plot: Plot) {
   if plot.row < rock_rows { fail Refusal.bare_rock(plot) }
   @fields[plot] = name
+}
+
+// ## Works
+
+pub fn Mountain.build(edit self, name: Name, plot: Plot, work: Work) {
+  @check_may_work(name, plot)
+  if @works.has(plot) { fail Refusal.already_built(plot) }
+  @works[plot] = work
+}
+
+pub fn Mountain.level(edit self, name: Name, plot: Plot) {
+  @check_may_work(name, plot)
+  if @works.swap_remove(plot) is none { fail Refusal.nothing_built(plot) }
+}
+
+fn Mountain.check_may_work(self, name: Name, plot: Plot) {
+  if @fields.get(plot) is some(owner) and owner != name { fail Refusal.held(plot, owner) }
 }
 
 // ## Descents

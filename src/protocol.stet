@@ -1,5 +1,5 @@
 // Turns a player's line into a request. Case matters only in a password.
-import ./grid { Plot }
+import ./grid { Direction, Plot }
 import ./order { Order }
 import ./refusal { Refusal }
 import ./village { Name }
@@ -62,9 +62,18 @@ fn parse_orders(text: Str) -> List<Order> {
 fn parse_order(text: Str) -> Order {
   match text.words().list() {
     ["claim", plot] => :claim(parse_plot(plot))
-    ["claim", ..] => fail Refusal.usage("claim PLOT")
+    ["dig", plot, direction] => :build(parse_plot(plot), :chute(parse_direction(direction)))
+    ["bank", plot] => :build(parse_plot(plot), :bank)
+    ["level", plot] => :level(parse_plot(plot))
+    ["dig", ..] => fail Refusal.usage("dig PLOT DIRECTION")
+    [verb, ..] if verb is "claim" | "bank" | "level" => fail Refusal.usage("{verb} PLOT")
     else => fail Refusal.unknown_command
   }
 }
 
 fn parse_plot(label: Str) -> Plot { Plot.parse(label) else fail Refusal.bad_plot }
+
+fn parse_direction(word: Str) -> Direction {
+  Direction.all.first_where(direction => direction.name.starts_with(word))
+    else fail Refusal.bad_direction
+}

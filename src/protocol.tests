@@ -8,6 +8,12 @@ expect parse("quit now") fails :usage("quit")
 expect parse([0xff]) fails :unknown_command
 
 expect parse("Claim f5,claim  M16") == :give([:claim(at("F5")), :claim(at("M16"))])
+
+expect parse("dig F5 e, bank G6, level H7")
+  == :give([:build(at("F5"), :chute(:east)), :build(at("G6"), :bank), :level(at("H7"))])
+
+expect parse("dig F5 up") fails :bad_direction
+expect parse("dig F5") fails :usage("dig PLOT DIRECTION")
 expect parse("claim") fails :usage("claim PLOT")
 expect parse("claim Z9") fails :bad_plot
 

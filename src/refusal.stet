@@ -13,9 +13,13 @@ pub type Refusal =
   | too_fast
   | not_signed_in
   | bad_plot
+  | bad_direction
   | bare_rock(Plot)
   | held(plot: Plot, owner: Name)
   | short_of_grain(missing: Int)
+  | short_of_labor(missing: Int)
+  | already_built(Plot)
+  | nothing_built(Plot)
 
 pub fn Refusal.explanation(self) -> Text {
   match self {
@@ -29,8 +33,13 @@ pub fn Refusal.explanation(self) -> Text {
     :too_fast => "too many of those have come from your address. Wait a little."
     :not_signed_in => "you need a village first: found NAME PASSWORD, or login NAME PASSWORD"
     :bad_plot => "a plot is a column and a row, from A1 to M16."
+    :bad_direction => "a direction is north, south, east or west. South is downhill."
     :bare_rock(plot) => "{plot.label()} is bare rock. Try further down."
     :held(plot, owner) => "{plot.label()} is a field of {owner}."
     :short_of_grain(missing) => "that takes {missing} more grain than you have."
+    :short_of_labor(missing) =>
+      "that takes {missing} more labor than you have. It returns after the descent."
+    :already_built(plot) => "something is already built on {plot.label()}. Level it first."
+    :nothing_built(plot) => "there's nothing to level on {plot.label()}."
   }
 }

@@ -13,6 +13,7 @@ const ranks_shown = 20
 
 pub fn status(state: State, name: Name, now: Moment) -> Text {
   village = state.village(name)
+  labor = village.labor(state.mountain.descents)
   fields = state.mountain.fields_of(name).map(plot => plot.label())
   holdings = if fields.is_empty() {
     "none yet. The first is free, as in: claim F8"
@@ -21,7 +22,7 @@ pub fn status(state: State, name: Name, now: Moment) -> Text {
   }
 
   """
-    You have {village.grain} grain, and have harvested {village.harvested} in all.
+    You have {village.grain} grain and {labor} labor, and have harvested {village.harvested} in all.
     Your fields: {holdings}
     {countdown(state, now)}
     """
@@ -51,12 +52,22 @@ fn deeds(orders: [Order]) -> Text { orders.map(order => deed(order)).join(", ") 
 fn deed(order: Order) -> Text {
   match order {
     :claim(plot) => "claimed {plot.label()}"
+    :build(plot, :chute(direction)) => "dug {plot.label()} {direction.name}"
+    :build(plot, :bank) => "banked {plot.label()}"
+    :level(plot) => "leveled {plot.label()}"
   }
 }
 
-pub fn receipt(orders: [Order], cost: Cost) -> Text {
-  "You {deeds(orders)}, for {cost.grain} grain."
+fn price(cost: Cost) -> Text {
+  match (cost.grain, cost.labor) {
+    (0, 0) => "free"
+    (grain, 0) => "{grain} grain"
+    (0, labor) => "{labor} labor"
+    (grain, labor) => "{grain} grain and {labor} labor"
+  }
 }
+
+pub fn receipt(orders: [Order], cost: Cost) -> Text { "You {deeds(orders)}, for {price(cost)}." }
 
 // ## Descents
 

@@ -2,11 +2,12 @@
 // doesn't have to undo its earlier edits.
 import server/saved_state
 import server/store
+import ./grid { Plot }
 import ./harvest { Descent }
 import ./mountain { Mountain }
-import ./order { Cost, Order }
+import ./order { Cost, labor_to_build, leveling_labor, Order }
 import ./refusal { Refusal }
-import ./village { Name, Village }
+import ./village { has_paid, Name, Village }
 
 const max_villages = 10_000
 
@@ -42,18 +43,38 @@ pub fn State.village(self, name: Name) -> Village {
 
 // Carries out a village's orders in turn, and returns what it paid for them.
 pub fn State.give_orders(edit self, name: Name, orders: [Order]) -> Cost {
-  // Nobody else pays.
+  // The village pays just what it's told, and nobody else pays.
+  claim if succeeds {
+    has_paid((old self).village(name), @village(name), result, @mountain.descents)
+  }
+
   claim every other: Name {
     if other != name { @villages.get(other) == (old @villages).get(other) }
   }
 
+  claim spares_rivals(old self, self, name)
+
   var cost = Cost {}
-  for order in orders { cost = cost.plus(@carry_out(name, order)) }
+  for order in orders {
+    invariant spares_rivals(old self, self, name)
+
+    cost = cost.plus(@carry_out(name, order))
+  }
 
   var village = @village(name)
-  village.pay(cost)
+  village.pay(cost, @mountain.descents)
   @villages.put(name, village)
   cost
+}
+
+// Every other village keeps its fields, with whatever stands on them.
+spec fn spares_rivals(before: State, after: State, name: Name) -> Bool {
+  every plot: Plot {
+    if before.mountain.fields.get(plot) is some(owner) and owner != name {
+      after.mountain.fields.get(plot) == owner
+        and after.mountain.works.get(plot) == before.mountain.works.get(plot)
+    }
+  }
 }
 
 fn State.carry_out(edit self, name: Name, order: Order) -> Cost {
@@ -63,6 +84,14 @@ fn State.carry_out(edit self, name: Name, order: Order) -> Cost {
       grain = @mountain.field_price(name, plot)
       @mountain.grant_field(name, plot)
       Cost { grain }
+    }
+    :build(plot, work) => {
+      @mountain.build(name, plot, work)
+      Cost { labor: labor_to_build(work) }
+    }
+    :level(plot) => {
+      @mountain.level(name, plot)
+      Cost { labor: leveling_labor }
     }
   }
 }

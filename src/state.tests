@@ -41,6 +41,37 @@ test "grain buys a field, and the score stays" {
   expect state.order("ash", "claim F10") fails :short_of_grain(9)
 }
 
+// ## Works
+
+test "labor runs out, and each descent restores it without saving any up" {
+  var state = two_villages()
+  expect state.order("ash", "dig A5 e, dig A6 e, level A5, bank A7").labor == 7
+  expect state.order("ash", "dig A8 e") fails :short_of_labor(1)
+  expect state.order("elm", "dig A8 e").labor == 2
+
+  _ = state.descend()
+  expect state.order("ash", "dig B5 e, dig B6 e, dig B7 e, dig B8 e").labor == 8
+  expect state.order("ash", "bank B9") fails :short_of_labor(1)
+}
+
+test "anyone may work open ground, but only its village may work a field" {
+  var state = two_villages()
+  _ = state.order("ash", "claim F8, dig F8 e, bank F9")
+  expect state.order("elm", each("level F8", "bank F8", "dig F8 w")) fails :held(_, "ash")
+  expect state.order("elm", "dig F9 w") fails :already_built(_)
+  expect state.order("elm", "level F10") fails :nothing_built(_)
+  expect state.order("elm", "level F9, dig F9 w").labor == 4
+}
+
+test "a chute brings the die to a field once, and takes it from a rival's" {
+  var state = two_villages()
+  _ = state.order("ash", "claim F8")
+  _ = state.order("elm", "claim E5, dig F4 w")
+  _ = state.descend()
+  expect (state.village("ash").grain, state.village("elm").grain) == (0, 2)
+  expect state.mountain.works.is_empty()
+}
+
 // ## Descents
 
 fn State.descents_at(edit self, since_start: Duration) -> Size {

@@ -5,6 +5,9 @@ import ./order { Cost }
 import ./refusal { Refusal }
 
 pub const max_name_size = 16
+pub const labor_per_descent = 8
+
+pub type Labor = Int where 0 <= it <= labor_per_descent
 
 // Everyone sees a name, so it holds nothing that could pass for other output.
 pub type Name = Text where 1 <= it.size <= max_name_size and it.bytes.all(byte => byte is 'a'..='z')
@@ -13,18 +16,36 @@ pub type Village {
   pub readonly password_hash: Text,
   pub readonly grain: Size = 0,
   pub readonly harvested: Size = 0,  // This is its score, which spending doesn't lower.
+  last_worked: Size = 0,  // The number of descents that came before its latest order.
+  labor_left: Labor = labor_per_descent,  // What it had after that order.
 }
 
 pub Village is store.Row
 
 pub fn Village.new(password_hash: Str) -> Village { Village { password_hash } }
 
-pub fn Village.pay(edit self, cost: Cost) {
-  claim succeeds == (cost.grain <= old @grain)
-  claim if succeeds { @grain == old @grain - cost.grain }
+// `descents` is how many there have been. Each one restores every village's labor, without a write.
+pub fn Village.labor(self, descents: Size) -> Labor {
+  if descents == @last_worked { @labor_left } else { labor_per_descent }
+}
 
+pub fn Village.pay(edit self, cost: Cost, descents: Size) {
+  // A village can spend all that it has, and no more.
+  claim succeeds == (cost.grain <= old @grain and cost.labor <= old @labor(descents))
+  claim if succeeds { has_paid(old self, self, cost, descents) }
+
+  labor = @labor(descents)
   if cost.grain > @grain { fail Refusal.short_of_grain(cost.grain - @grain) }
+  if cost.labor > labor { fail Refusal.short_of_labor(cost.labor - labor) }
   @grain -= cost.grain
+  @labor_left = labor - cost.labor
+  @last_worked = descents
+}
+
+pub spec fn has_paid(before: Village, after: Village, cost: Cost, descents: Size) -> Bool {
+  after.grain == before.grain - cost.grain
+    and after.labor(descents) == before.labor(descents) - cost.labor
+    and after.harvested == before.harvested
 }
 
 pub fn Village.gather(edit self, face: Face) {
