@@ -254,3 +254,19 @@ test "a descent that can't be saved waits until it can" {
     expect send("ash", "status").contains("harvested 6 in all")
   })
 }
+
+test "a rehearsal changes nothing, and shows what the orders would bring" {
+  with_server(() => {
+    found("ash")
+    rehearsal = send("ash", "try claim E5, dig F4 w").lines()
+    expect rehearsal[0] == "Suppose you claimed E5, dug F4 west, for 2 labor."
+    expect rehearsal.has("Harvest: ash 2 (E5 2).")
+    expect send("ash", "forecast").contains("Harvest: nothing for anyone.")
+    expect send("ash", "status").contains(" 8 labor")
+    expect send("ash", "try claim E5, claim E6") == "No: that takes 5 more grain than you have."
+
+    _ = send("ash", "claim E5, dig F4 w")
+    forecast = send("ash", "forecast").lines()
+    expect forecast[..forecast.size - 1] == rehearsal[1..rehearsal.size - 1]
+  })
+}

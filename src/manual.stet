@@ -11,6 +11,7 @@ pub const commands = """
   bank F6               raise a bank, which turns the die aside ({bank_labor} labor)
   level F5              remove a chute or a bank ({leveling_labor} labor)
   dig F5 e, bank H6     give several orders at once, for all or none
+  try dig F5 e          see the forecast that orders would give, at no cost
   status                what you have, and when the die rolls
   villages              who has harvested most
   help, quit

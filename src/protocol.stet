@@ -8,6 +8,7 @@ pub type Request =
   | found(name: Name, password: Text)
   | log_in(name: Name, password: Text)
   | give(List<Order>)
+  | rehearse(List<Order>)
   | map
   | forecast
   | status
@@ -27,6 +28,8 @@ pub fn parse(line: [u8]) -> Request {
       (name, password) = parse_credentials(verb, rest)
       :log_in(name, password)
     }
+    "try" if rest.is_empty() => fail Refusal.usage("try ORDER, ORDER")
+    "try" => :rehearse(parse_orders(rest))
     "map" => alone(verb, rest, :map)
     "forecast" => alone(verb, rest, :forecast)
     "status" => alone(verb, rest, :status)

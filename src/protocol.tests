@@ -14,6 +14,8 @@ expect parse("dig F5 e, bank G6, level H7")
 
 expect parse("dig F5 up") fails :bad_direction
 expect parse("dig F5") fails :usage("dig PLOT DIRECTION")
+expect parse("try bank A1") == :rehearse([:build(at("A1"), :bank)])
+expect parse("try") fails :usage(_)
 expect parse("claim") fails :usage("claim PLOT")
 expect parse("claim Z9") fails :bad_plot
 

@@ -69,6 +69,13 @@ fn price(cost: Cost) -> Text {
 
 pub fn receipt(orders: [Order], cost: Cost) -> Text { "You {deeds(orders)}, for {price(cost)}." }
 
+// Gives the orders to a copy of the game, which is then dropped.
+pub fn rehearsal(state: State, name: Name, orders: [Order], now: Moment) -> Text {
+  var imagined = copy state
+  cost = imagined.give_orders(name, orders)
+  "Suppose you {deeds(orders)}, for {price(cost)}.\n{forecast(imagined, name, now)}"
+}
+
 // ## Descents
 
 fn countdown(state: State, now: Moment) -> Text {

@@ -86,6 +86,7 @@ fn Session.carry_out(edit self, connection: listener.Connection, request: Reques
       cost = database.change(rules.no_caller(), (state, _) => state.give_orders(name, orders))
       report.receipt(orders, cost)
     }
+    :rehearse(orders) => report.rehearsal(database.state(), @signed_in(), orders, Clock.now())
     :map => chart.relief(database.state().mountain, @village)
     :forecast => report.forecast(database.state(), @village, Clock.now())
     :status => @status()
