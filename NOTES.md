@@ -3,6 +3,7 @@
 ## Open questions
 - The brief names no winner and no end. The game runs for good, and ranks the villages by all that they've harvested.
 - The brief doesn't say which touch counts when the die crosses a field twice. The first does.
+- The brief doesn't say how a field changes hands. Only a deserted village's can be taken, so once active villages hold all the land, a newcomer has to wait. Nothing stops one person from running several villages.
 
 ## What must always hold
 1. The die never cheats: its faces follow from the way that it rolled, and opposite sides add up to seven.

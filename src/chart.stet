@@ -2,28 +2,28 @@
 import ./grid { column_count, Plot, row_count }
 import ./ground
 import ./harvest { Descent }
-import ./mountain { Mountain }
+import ./state { State }
 import ./village { Name }
 
-pub fn relief(mountain: Mountain, viewer: Name?) -> Text {
-  chart = draw(mountain, viewer, plot => "{ground.height(plot)}")
-  "{chart}\n42 height   {legend}"
+pub fn relief(state: State, viewer: Name?) -> Text {
+  chart = draw(state, viewer, plot => "{ground.height(plot)}")
+  "{chart}\n42 height  {legend}"
 }
 
 // Shows the face that the die first presses into each plot.
-pub fn path(mountain: Mountain, descent: Descent, viewer: Name?) -> Text {
-  chart = draw(mountain, viewer, plot => {
+pub fn path(state: State, descent: Descent, viewer: Name?) -> Text {
+  chart = draw(state, viewer, plot => {
     landing = descent.landings.first_where(each => each.tip.onto == plot) else return " ."
     "@{landing.die.bottom}"
   })
 
-  "{chart}\n@6 the face down   {legend}"
+  "{chart}\n@6 face down  {legend}"
 }
 
-const legend = "* your field   a-z a rival's   < > v ^ chute   # bank"
+const legend = "* your field  a-z a rival's  ? deserted  < > v ^ chute  # bank"
 
 // `caption` gives the first two characters of a plot's cell.
-fn draw(mountain: Mountain, viewer: Name?, caption: fn(Plot) -> Text) -> Text {
+fn draw(state: State, viewer: Name?, caption: fn(Plot) -> Text) -> Text {
   var header = ""
   for column in 0..column_count { header.add("    {grid.column_letter(column)}") }
 
@@ -32,7 +32,7 @@ fn draw(mountain: Mountain, viewer: Name?, caption: fn(Plot) -> Text) -> Text {
     var line = "{row + 1} |".pad_start(4)
     for column in 0..column_count {
       plot = Plot { column, row }
-      line.add(" {caption(plot)}{marks(mountain, viewer, plot).pad_end(2)}")
+      line.add(" {caption(plot)}{marks(state, viewer, plot).pad_end(2)}")
     }
 
     lines.push("{line}|")
@@ -41,13 +41,21 @@ fn draw(mountain: Mountain, viewer: Name?, caption: fn(Plot) -> Text) -> Text {
   lines.join("\n")
 }
 
-fn marks(mountain: Mountain, viewer: Name?, plot: Plot) -> Text {
+fn marks(state: State, viewer: Name?, plot: Plot) -> Text {
   var text = ""
-  if mountain.fields.get(plot) is some(owner) {
-    text.add(if viewer == owner { "*" } else { owner.first_bytes(1) })
+  if state.mountain.fields.get(plot) is some(owner) {
+    text.add(
+      if viewer == owner {
+        "*"
+      } else if state.is_deserted(owner) {
+        "?"
+      } else {
+        owner.first_bytes(1)
+      }
+    )
   }
 
-  match mountain.works.get(plot) {
+  match state.mountain.works.get(plot) {
     some(:chute(direction)) => text.add(direction.arrow)
     some(:bank) => text.add("#")
     none => {}

@@ -38,7 +38,8 @@ pub fn ranking(state: State, viewer: Name?) -> Text {
   for index, (name, harvested) in scores {
     if index >= ranks_shown and viewer != name { continue }
     fields = state.mountain.fields_of(name).size.with_noun("field", "fields")
-    lines.push("{index + 1}. {name}: {harvested} harvested, {fields}")
+    remark = if state.is_deserted(name) { ", deserted" } else { "" }
+    lines.push("{index + 1}. {name}: {harvested} harvested, {fields}{remark}")
   }
 
   lines.join("\n")
@@ -72,6 +73,8 @@ pub fn receipt(orders: [Order], cost: Cost) -> Text { "You {deeds(orders)}, for 
 // Gives the orders to a copy of the game, which is then dropped.
 pub fn rehearsal(state: State, name: Name, orders: [Order], now: Moment) -> Text {
   var imagined = copy state
+
+  // allow(lost-edit): a rehearsal is never saved.
   cost = imagined.give_orders(name, orders)
   "Suppose you {deeds(orders)}, for {price(cost)}.\n{forecast(imagined, name, now)}"
 }
@@ -91,7 +94,7 @@ pub fn forecast(state: State, viewer: Name?, now: Moment) -> Text {
   die = mountain.die
   """
     Descent {descent.number} starts above column {grid.column_letter(mountain.gate())}, with {die.bottom} down, {die.south} to the south and {die.east} to the east.
-    {chart.path(mountain, descent, viewer)}
+    {chart.path(state, descent, viewer)}
     Harvest: {harvests(descent)}.
     {countdown(state, now)}
     """

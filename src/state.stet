@@ -32,11 +32,19 @@ pub fn State.new() -> State { State {} }
 pub fn State.found(edit self, name: Name, password_hash: Str) {
   if @villages.has(name) { fail Refusal.name_taken }
   if @villages.size() >= max_villages { fail Refusal.too_many_villages }
-  @villages.insert(name, Village(password_hash))
+  @villages.insert(name, Village(password_hash, @mountain.descents))
 }
 
 pub fn State.village(self, name: Name) -> Village {
   @villages.get(name) else panic("a village is never removed")
+}
+
+pub fn State.is_deserted(self, name: Name) -> Bool {
+  @village(name).is_deserted(@mountain.descents)
+}
+
+spec fn State.is_playing(self, name: Name) -> Bool {
+  @villages.get(name) is some(village) and not village.is_deserted(@mountain.descents)
 }
 
 // ## Orders
@@ -67,10 +75,12 @@ pub fn State.give_orders(edit self, name: Name, orders: [Order]) -> Cost {
   cost
 }
 
-// Every other village keeps its fields, with whatever stands on them.
+// Every other village that's still playing keeps its fields, with whatever stands on them.
 spec fn spares_rivals(before: State, after: State, name: Name) -> Bool {
   every plot: Plot {
-    if before.mountain.fields.get(plot) is some(owner) and owner != name {
+    if before.mountain.fields.get(plot) is some(owner)
+        and owner != name
+        and before.is_playing(owner) {
       after.mountain.fields.get(plot) == owner
         and after.mountain.works.get(plot) == before.mountain.works.get(plot)
     }
@@ -80,7 +90,10 @@ spec fn spares_rivals(before: State, after: State, name: Name) -> Bool {
 fn State.carry_out(edit self, name: Name, order: Order) -> Cost {
   match order {
     :claim(plot) => {
-      if @mountain.fields.get(plot) is some(owner) { fail Refusal.held(plot, owner) }
+      if @mountain.fields.get(plot) is some(owner) and (owner == name or not @is_deserted(owner)) {
+        fail Refusal.held(plot, owner)
+      }
+
       grain = @mountain.field_price(name, plot)
       @mountain.grant_field(name, plot)
       Cost { grain }

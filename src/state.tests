@@ -1,3 +1,4 @@
+import ./chart
 import ./protocol
 
 fn two_villages() -> State {
@@ -39,6 +40,23 @@ test "grain buys a field, and the score stays" {
   expect state.order("ash", "claim F9").grain == 5
   expect (state.village("ash").grain, state.village("ash").harvested) == (1, 6)
   expect state.order("ash", "claim F10") fails :short_of_grain(9)
+}
+
+test "a field can be taken after 1,000 descents without an order, unless its village comes back" {
+  var state = two_villages()
+  _ = state.order("ash", "claim A5")
+  for _ in 0..999 { _ = state.descend() }
+  expect state.order("elm", "claim A5") fails :held(_, "ash")
+
+  _ = state.descend()
+  expect chart.relief(state, "elm").contains(" 5 | 50? ")
+  if each(true, false) {
+    _ = state.order("ash", "bank A1")
+    expect state.order("elm", "claim A5") fails :held(_, "ash")
+  } else {
+    _ = state.order("elm", "claim A5")
+    expect state.mountain.fields.values() == ["elm"]
+  }
 }
 
 // ## Works

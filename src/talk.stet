@@ -87,7 +87,7 @@ fn Session.carry_out(edit self, connection: listener.Connection, request: Reques
       report.receipt(orders, cost)
     }
     :rehearse(orders) => report.rehearsal(database.state(), @signed_in(), orders, Clock.now())
-    :map => chart.relief(database.state().mountain, @village)
+    :map => chart.relief(database.state(), @village)
     :forecast => report.forecast(database.state(), @village, Clock.now())
     :status => @status()
     :villages => report.ranking(database.state(), @village)

@@ -7,6 +7,9 @@ import ./refusal { Refusal }
 pub const max_name_size = 16
 pub const labor_per_descent = 8
 
+// Without this, players who have left would hold the land for good.
+pub const descents_until_deserted = 1_000
+
 pub type Labor = Int where 0 <= it <= labor_per_descent
 
 // Everyone sees a name, so it holds nothing that could pass for other output.
@@ -16,23 +19,34 @@ pub type Village {
   pub readonly password_hash: Text,
   pub readonly grain: Size = 0,
   pub readonly harvested: Size = 0,  // This is its score, which spending doesn't lower.
-  last_worked: Size = 0,  // The number of descents that came before its latest order.
+  last_worked: Size,  // The number of descents that came before its latest order.
   labor_left: Labor = labor_per_descent,  // What it had after that order.
 }
 
 pub Village is store.Row
 
-pub fn Village.new(password_hash: Str) -> Village { Village { password_hash } }
+pub fn Village.new(password_hash: Str, descents: Size) -> Village {
+  Village { password_hash, last_worked: descents }
+}
 
 // `descents` is how many there have been. Each one restores every village's labor, without a write.
 pub fn Village.labor(self, descents: Size) -> Labor {
   if descents == @last_worked { @labor_left } else { labor_per_descent }
 }
 
+pub fn Village.is_deserted(self, descents: Size) -> Bool {
+  descents - @last_worked >= descents_until_deserted
+}
+
 pub fn Village.pay(edit self, cost: Cost, descents: Size) {
   // A village can spend all that it has, and no more.
   claim succeeds == (cost.grain <= old @grain and cost.labor <= old @labor(descents))
   claim if succeeds { has_paid(old self, self, cost, descents) }
+
+  // Any order keeps a village's fields safe for a thousand descents.
+  claim if succeeds {
+    every later: Size { @is_deserted(later) == (later >= descents + 1_000) }
+  }
 
   labor = @labor(descents)
   if cost.grain > @grain { fail Refusal.short_of_grain(cost.grain - @grain) }
