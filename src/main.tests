@@ -15,9 +15,10 @@ fn receive(client: Str) -> Text { write_bytes(client, "", 1s).bytes().utf8_lossy
 
 fn connect(client: Str) { expect receive(client).starts_with("THE MOUNTAIN DIE\n") }
 
-// Sends a line, and returns its reply, which is empty if there wasn't one.
+// Sends a line, and returns its reply without any news. It's empty if there wasn't one.
 fn send(client: Str, line: Str) -> Text {
-  write_bytes(client, "{line}\n", 10s).bytes().utf8_lossy().trim_end()
+  output = write_bytes(client, "{line}\n", 10s).bytes().utf8_lossy()
+  output.lines().filter(each => not each.starts_with("* ")).join("\n").trim()
 }
 
 // Founds a village, on a connection of the same name.
@@ -268,5 +269,48 @@ test "a rehearsal changes nothing, and shows what the orders would bring" {
     _ = send("ash", "claim E5, dig F4 w")
     forecast = send("ash", "forecast").lines()
     expect forecast[..forecast.size - 1] == rehearsal[1..rehearsal.size - 1]
+  })
+}
+
+// ## News
+
+test "a village hears when a rival changes the ground, and what that leaves it" {
+  with_server(() => {
+    found("ash")
+    expect send("ash", "claim F8").ends_with("\nThe lookout expects 6 grain for you.")
+    found("elm")
+    expect receive("ash") == "* The village of elm is founded."
+
+    _ = send("elm", "dig F4 w")
+    expect receive("ash") == "* elm dug F4 west.\n* The lookout expects 0 grain for you."
+    expect receive("elm") == ""
+  })
+}
+
+test "a visitor watches the die tip by tip, and can skip to the end by typing" {
+  with_server(() => {
+    found("ash")
+    _ = send("ash", "dig F2 west, bank E5, claim D5")
+    connect("visitor")
+    opening = write_bytes("visitor", "", 1m).bytes()
+    expect opening == "* The ridge rumbles. Descent 1 begins!\n"
+    expect receive("visitor") == "*   south to F1  [2]"
+    expect receive("visitor") == "*   south to F2  [1]  It crushes the works there."
+
+    rest = write_bytes("visitor", "villages\n", 1s).bytes().utf8_lossy()
+    expect rest.contains("*   south to E4  [3]  It smashes the bank on E5.\n")
+    expect rest.contains("*   south to D5  [2]  ash harvests 2!\n")
+    expect rest.contains("* The die rests in the valley. Harvest: ash 2 (D5 2).\n")
+    expect rest.ends_with("\n\n1. ash: 2 harvested, 1 field\n\n")
+  })
+}
+
+test "a silent visitor is dropped in the end, but a player may watch for good" {
+  with_server(interval: "10m", () => {
+    found("ash")
+    connect("visitor")
+    wait(35m)
+    expect receive("visitor").ends_with("Goodbye: you were silent for too long.")
+    expect send("ash", "status").starts_with("You have 0 grain")
   })
 }

@@ -48,7 +48,7 @@ pub fn ranking(state: State, viewer: Name?) -> Text {
 // ## Orders
 
 // Returns what follows a village's name in a sentence about its orders.
-fn deeds(orders: [Order]) -> Text { orders.map(order => deed(order)).join(", ") }
+pub fn deeds(orders: [Order]) -> Text { orders.map(order => deed(order)).join(", ") }
 
 fn deed(order: Order) -> Text {
   match order {
@@ -88,6 +88,10 @@ fn countdown(state: State, now: Moment) -> Text {
   "The die rolls in {seconds / 60}:{(seconds % 60).zero_pad(2)}."
 }
 
+pub fn outlook(state: State, name: Name) -> Text {
+  "The lookout expects {state.mountain.forecast().harvest_of(name)} grain for you."
+}
+
 pub fn forecast(state: State, viewer: Name?, now: Moment) -> Text {
   mountain = state.mountain
   descent = mountain.forecast()
@@ -101,7 +105,7 @@ pub fn forecast(state: State, viewer: Name?, now: Moment) -> Text {
 }
 
 // Lists each village's payments, as in "ash 7 (F5 6, F6 1), elm 2 (G9 2)".
-fn harvests(descent: Descent) -> Text {
+pub fn harvests(descent: Descent) -> Text {
   var payments = Map<Name, List<Text>>()
   for landing in descent.landings {
     name = landing.paid_to else continue

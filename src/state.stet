@@ -10,11 +10,16 @@ import ./refusal { Refusal }
 import ./village { has_paid, Name, Village }
 
 const max_villages = 10_000
+const events_kept = 100  // A client that falls further behind than this misses the oldest.
+
+pub type Event = founded(Name) | worked(Name, List<Order>) | descended(Descent)
 
 pub type State {
   pub readonly villages: store.Table<Name, Village> = store.Table(max_rows: max_villages),
   pub readonly mountain: Mountain = Mountain.new(),
   pub readonly next_descent_at: Moment? = none,  // This is none until the server first starts.
+  events: store.Table<Int, Event> = store.Table(),
+  pub readonly event_count: Size = 0,
 }
 
 pub State is store.Tables
@@ -33,6 +38,7 @@ pub fn State.found(edit self, name: Name, password_hash: Str) {
   if @villages.has(name) { fail Refusal.name_taken }
   if @villages.size() >= max_villages { fail Refusal.too_many_villages }
   @villages.insert(name, Village(password_hash, @mountain.descents))
+  @announce(:founded(name))
 }
 
 pub fn State.village(self, name: Name) -> Village {
@@ -72,6 +78,7 @@ pub fn State.give_orders(edit self, name: Name, orders: [Order]) -> Cost {
   var village = @village(name)
   village.pay(cost, @mountain.descents)
   @villages.put(name, village)
+  @announce(:worked(name, orders))
   cost
 }
 
@@ -120,7 +127,7 @@ pub fn State.needs_timekeeper(self, now: Moment, interval: Duration) -> Bool {
 // Descents that were missed while the server was down aren't made up.
 pub fn State.keep_time(edit self, now: Moment, interval: Duration) {
   if not @needs_timekeeper(now, interval) { return }
-  if @next_descent_at is some(due) and now >= due { _ = @descend() }
+  if @next_descent_at is some(due) and now >= due { @announce(:descended(@descend())) }
   @next_descent_at = now + interval
 }
 
@@ -157,3 +164,14 @@ spec fn has_gained(before: Village, after: Village?, grain: Int) -> Bool {
     and now.grain == before.grain + grain
     and now.harvested == before.harvested + grain
 }
+
+// ## Events
+
+fn State.announce(edit self, take event: Event) {
+  @events.remove(@event_count - events_kept)
+  @events.insert(@event_count, event)
+  @event_count += 1
+}
+
+// `seen` is an earlier value of `event_count`.
+pub fn State.events_since(self, seen: Size) -> List<Event> { @events.all().from(seen).values() }

@@ -113,3 +113,13 @@ test "a clock that's set back delays the die by one interval at most" {
   expect state.descents_at(0s) == 0
   expect state.descents_at(3m) == 1
 }
+
+// ## Events
+
+test "only the latest events are kept" {
+  var state = State.new()
+  for turn in 0..=150 { _ = state.descents_at(3m * turn) }
+
+  expect state.events_since(0).size == 100
+  expect state.events_since(149) is [:descended(descent)] and descent.number == 150
+}

@@ -5,16 +5,19 @@ import tasks
 import server/account
 import server/listener
 import server/rules
+import server/saved_state
 import ./chart
 import ./manual
+import ./news
 import ./protocol { Request }
 import ./refusal { Refusal }
 import ./report
 import ./sign_in
-import ./state { database }
+import ./state { database, State }
 import ./village { Name }
 
 const max_line_size = 512
+const time_per_tip = 400ms
 
 pub const options: listener.Options = listener.Options {
   idle_timeout: 30m,
@@ -30,23 +33,60 @@ const greeting = """
   """
 
 type Session {
+  events_seen: Size,
   village: Name? = none,  // This is none until the player has signed in.
   has_sent_command: Bool = false,
   is_over: Bool = false,
 }
 
 pub fn handle_connection(edit connection: listener.Connection) {
-  var session = Session {}
+  var session = Session { events_seen: database.state().event_count }
   connection.send("{greeting}\n\n")
   while not session.is_over {
+    more_news = session.send_news(edit connection)
     connection.mark_idle()  // A shutdown doesn't wait for a connection that is between requests.
-    line = connection.read_line(max_line_size)
+    line =
+      connection.read_line_or(max_line_size, more_news.key, () => more_news.is_due()) else continue
     if line.trim().is_empty() { continue }
     connection.send("{session.respond(connection, line)}\n\n")
 
     // A player may just watch.
     if session.village is not none { connection.idle_timeout = forever }
   }
+}
+
+// Sends what has happened since the last call, and returns a watch for what happens next.
+fn Session.send_news(edit self, edit connection: listener.Connection) -> saved_state.Watch {
+  stories = @take_stories(database.state())
+  more_news = database.watch(state => state.event_count > @events_seen) catch _ {
+    fail listener.EndReason.aborted
+  }
+
+  for story in stories {
+    if story.is_paced {
+      send_slowly(edit connection, story.lines, more_news)
+    } else {
+      connection.send("{story.lines.join("\n")}\n\n")
+    }
+  }
+
+  more_news
+}
+
+fn Session.take_stories(edit self, state: State) -> List<news.Story> {
+  seen = replace(edit @events_seen, state.event_count)
+  state.events_since(seen).filter_map(event => news.story(state, event, @village))
+}
+
+// The rest comes at once if the player types or there's more news, so nothing waits for the show.
+fn send_slowly(edit connection: listener.Connection, lines: [Text], more_news: saved_state.Watch) {
+  for line in lines {
+    connection.send("{line}\n")
+    connection.mark_idle()
+    _ = connection.wait_for_input_or(more_news.key, time_per_tip, () => more_news.is_due())
+  }
+
+  connection.send("\n")
 }
 
 fn Session.respond(edit self, connection: listener.Connection, line: [u8]) -> Text {
@@ -84,7 +124,7 @@ fn Session.carry_out(edit self, connection: listener.Connection, request: Reques
     :give(orders) => {
       name = @signed_in()
       cost = database.change(rules.no_caller(), (state, _) => state.give_orders(name, orders))
-      report.receipt(orders, cost)
+      "{report.receipt(orders, cost)}\n{report.outlook(database.state(), name)}"
     }
     :rehearse(orders) => report.rehearsal(database.state(), @signed_in(), orders, Clock.now())
     :map => chart.relief(database.state(), @village)

@@ -1,0 +1,41 @@
+// Tells a player what happens on the mountain. Every line of news begins with "* ".
+import ./harvest { Descent, Landing }
+import ./report
+import ./state { Event, State }
+import ./village { Name }
+
+// A paced story is told a line at a time.
+pub data Story { lines: List<Text>, is_paced: Bool = false }
+
+// Returns none for the viewer's own doings, which have had their reply.
+pub fn story(state: State, event: Event, viewer: Name?) -> Story? {
+  match event {
+    :founded(name) | :worked(name, _) if viewer == name => none
+    :founded(name) => Story { lines: ["* The village of {name} is founded."] }
+    :worked(name, orders) => {
+      var told: List<Text> = ["* {name} {report.deeds(orders)}."]
+      if viewer is some(own) { told.push("* {report.outlook(state, own)}") }
+      Story { lines: told }
+    }
+    :descended(descent) => Story { lines: narrate(descent), is_paced: true }
+  }
+}
+
+fn narrate(descent: Descent) -> List<Text> {
+  var told: List<Text> = ["* The ridge rumbles. Descent {descent.number} begins!"]
+  for landing in descent.landings { told.push(describe(landing)) }
+
+  told.push("* The die rests in the valley. Harvest: {report.harvests(descent)}.")
+  told.push("* Everyone's labor returns, and the lookout has a new forecast.")
+  told
+}
+
+fn describe(landing: Landing) -> Text {
+  tip = landing.tip
+  face = landing.die.bottom
+  var line = "*   {tip.heading.name.pad_end(5)} to {tip.onto.label().pad_end(3)} [{face}]"
+  if landing.paid_to is some(owner) { line.add("  {owner} harvests {face}!") }
+  if tip.has_crushed_work { line.add("  It crushes the works there.") }
+  if tip.struck_bank is some(plot) { line.add("  It smashes the bank on {plot.label()}.") }
+  line
+}
