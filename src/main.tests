@@ -49,6 +49,14 @@ test "a player may mistype, or send an empty line, and carry on" {
   })
 }
 
+test "the help and the rules fit a terminal" {
+  with_server(() => {
+    connect("visitor")
+    lines = send("visitor", each("help", "rules")).lines()
+    expect lines.size > 10 and lines.all(line => line.size <= 80)
+  })
+}
+
 test "a line that's too long ends the connection" {
   with_server(() => {
     connect("ash")

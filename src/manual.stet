@@ -1,5 +1,8 @@
 // What the game tells a player about itself.
+import ./mountain { grain_per_field_held, rock_rows }
 import ./order { bank_labor, chute_labor, leveling_labor }
+import ./route { first_momentum, max_momentum }
+import ./village { descents_until_deserted, labor_per_descent }
 
 pub const commands = """
   found NAME PASSWORD   start a village (the password travels unencrypted)
@@ -14,5 +17,34 @@ pub const commands = """
   try dig F5 e          see the forecast that orders would give, at no cost
   status                what you have, and when the die rolls
   villages              who has harvested most
+  rules                 how the die rolls, and what land costs
   help, quit
+  """
+
+pub const rules = """
+  THE DIE enters row 1 through a different column each time, and tips from plot
+  to plot until it reaches the valley, in the south. It's carried back up just
+  as it lies. Opposite sides add up to seven.
+
+  A FIELD yields as much grain as the face pressed into it, the first time that
+  the die lands there in a descent. If the wrong face is coming, turn the die
+  sooner or later, or add a detour.
+
+  THE DIE TIPS toward the neighbor with the greatest drop. Half of its momentum,
+  rounded down, counts for going straight on and against going back. Ties go
+  south, west, east and then north.
+
+  MOMENTUM starts at {first_momentum}. Each tip adds its drop and takes 1, up to a limit of {max_momentum}.
+  The die can't make a tip that would take its momentum below 0.
+
+  A CHUTE sends the die its way, if it can make that tip. A BANK in the die's
+  way is smashed, and turns it to the best plot with no bank. If there's none,
+  the die goes through. It crushes whatever it lands on.
+
+  LABOR returns to {labor_per_descent} after each descent. Build or level anywhere but on another
+  village's field. The forecast holds until someone does.
+
+  LAND below row {rock_rows} can be claimed, for {grain_per_field_held} grain for each field that you hold, or
+  twice that if it isn't beside one. A village that gives no order for {descents_until_deserted}
+  descents is deserted until its next, and others may claim its fields.
   """

@@ -13,6 +13,7 @@ pub type Request =
   | forecast
   | status
   | villages
+  | rules
   | help
   | quit
 
@@ -34,6 +35,7 @@ pub fn parse(line: [u8]) -> Request {
     "forecast" => alone(verb, rest, :forecast)
     "status" => alone(verb, rest, :status)
     "villages" => alone(verb, rest, :villages)
+    "rules" => alone(verb, rest, :rules)
     "help" => alone(verb, rest, :help)
     "quit" => alone(verb, rest, :quit)
     else => :give(parse_orders(text))

@@ -4,7 +4,7 @@ import ./grid { Column, Direction, opposite, Plot, valley_row }
 import ./ground { height, Works }
 
 pub const max_momentum = 5
-const first_momentum = 2
+pub const first_momentum = 2
 
 // This outweighs any natural slope, together with any momentum.
 const chute_slope = 100
