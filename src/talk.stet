@@ -28,7 +28,8 @@ pub const options: listener.Options = listener.Options {
 
 const greeting = """
   THE MOUNTAIN DIE
-  A die the size of a barn waits on the ridge. Bring it over your fields, six side down.
+  A die the size of a barn waits on the ridge.
+  Bring it over your fields, six side down.
   Begin with one of:  help  |  found NAME PASSWORD  |  login NAME PASSWORD
   """
 
