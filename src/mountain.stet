@@ -68,7 +68,10 @@ pub fn Mountain.gate(self) -> Column { (first_gate + @descents * gate_stride) % 
 
 // Rolls the die to the valley, and carries it back to the ridge just as it lies.
 pub fn Mountain.descend(edit self) -> Descent uses nothing {
-  claim route.is_unbroken(result.landings.map(landing => landing.tip))
+  spec tips = result.landings.map(landing => landing.tip)
+
+  claim route.is_unbroken(tips) and tips.last()?.onto.row == grid.valley_row
+  claim route.crushes_what_it_meets(tips, old @works, @works)
   claim harvest.rolls_from(old @die, result.landings)
   claim result.landings.last()?.die == @die
   claim harvest.pays_first_touches(@fields, result.landings)

@@ -66,21 +66,26 @@ pub spec fn is_unbroken(tips: [Tip]) -> Bool {
   every i in 1..tips.size { tips[i - 1].onto.neighbor(tips[i].heading) == tips[i].onto }
 }
 
-pub spec fn meets(tips: [Tip], plot: Plot) -> Bool {
+spec fn meets(tips: [Tip], plot: Plot) -> Bool {
   any tip in tips { tip.onto == plot or tip.struck_bank == plot }
+}
+
+// The works that the die meets are gone, and the others are as they were.
+pub spec fn crushes_what_it_meets(tips: [Tip], before: Works, after: Works) -> Bool {
+  every plot: Plot {
+    after.get(plot) == if meets(tips, plot) { none } else { before.get(plot) }
+  }
 }
 
 // Sends the die from a gate on the ridge to the valley, and removes the works that it crushes.
 pub fn tumble(edit works: Works, gate: Column) -> List<Tip> uses nothing {
   // Whatever is built, the die reaches the valley, one plot at a time.
   claim terminates
+  claim never panics
   claim result.last() is some(last) and last.onto.row == valley_row
   claim is_unbroken(result)
 
-  // It crushes the works that it meets, and no others.
-  claim every plot: Plot {
-    works.get(plot) == if meets(result, plot) { none } else { (old works).get(plot) }
-  }
+  claim crushes_what_it_meets(result, old works, works)
 
   var tips = List<Tip>()
   var motion = Motion {
@@ -91,11 +96,10 @@ pub fn tumble(edit works: Works, gate: Column) -> List<Tip> uses nothing {
 
   while motion.plot.row < valley_row {
     decreases motion.energy()
+    invariant tips.size + motion.energy() <= 99 + first_momentum
     invariant is_unbroken(tips)
     invariant if tips.last() is some(last) { last.onto.neighbor(motion.heading) == motion.plot }
-    invariant every plot: Plot {
-      works.get(plot) == if meets(tips, plot) { none } else { (old works).get(plot) }
-    }
+    invariant crushes_what_it_meets(tips, old works, works)
 
     (next, struck_bank) = steer(works, motion)
     tips.push(crush(edit works, motion, struck_bank))
