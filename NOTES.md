@@ -13,3 +13,17 @@
 5. The die crushes the works that it meets, and no others.
 6. Nobody else can spend my labor or grain, build on my fields, or take them while I'm playing.
 7. An order is carried out whole at its price, or it's refused and costs nothing.
+
+## Other rules
+- The game's `rules` and `help` (src/manual.stet) give the die's motion, the prices, and when a village is deserted.
+- Every game has the same mountain, of 13 columns and 16 rows. The die first starts above column F, and five columns further east each time, wrapping around.
+- A descent is settled in an instant and then narrated, so an order given during the telling is for the next one. Typing a line, or more news, skips to the end.
+- After downtime, an overdue descent happens at once. Others that were missed aren't made up.
+- Works belong to nobody, and stand until they're crushed or leveled. A claimed plot keeps its work.
+- Logging in isn't an order, so it doesn't keep a village from being deserted.
+- `villages` shows the first 20 and your own. Ties go by name.
+- A name is 1 to 16 letters. A password is the rest of the line, and has at least 8 characters. Case matters only in a password.
+- There's room for 10,000 villages, and one address may try to found 60 in an hour.
+- A visitor may look and hear the news, and is dropped after 30 silent minutes. A village may have several connections, and gets no news of its own orders.
+- The connection closes after a wrong login, a line of over 512 bytes, or an unknown command that comes before any valid one.
+- A client that falls more than 100 events behind misses the oldest.
