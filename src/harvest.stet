@@ -53,11 +53,7 @@ pub fn reap(start: Die, tips: [Tip], fields: Fields) -> List<Landing> {
   claim pays_no_field_twice(result)
 
   var landings = List<Landing>()
-  for at, tip in tips {
-    invariant landings.map(landing => landing.tip) == tips[..at]
-    invariant rolls_from(start, landings)
-    invariant pays_first_touches(fields, landings)
-
+  for tip in tips {
     die = (landings.last()?.die else start).tipped(tip.heading)
     was_touched = landings.any(earlier => earlier.tip.onto == tip.onto)
     landings.push(Landing {

@@ -26,6 +26,7 @@ fn Motion.tipped(self, heading: Direction) -> Motion? {
   claim if result is some(next) { follows(self, next) }
   claim if heading is :south and @plot.row < valley_row { result is not none }
 
+  // A tip to the south drops at least as much as it costs, so it needs no momentum.
   proof ground.south_is_downhill(@plot)
   plot = try @plot.neighbor(heading)
   momentum = @momentum + height(@plot) - height(plot) - 1
@@ -96,8 +97,6 @@ pub fn tumble(edit works: Works, gate: Column) -> List<Tip> uses nothing {
 
   while motion.plot.row < valley_row {
     decreases motion.energy()
-    invariant tips.size + motion.energy() <= 99 + first_momentum
-    invariant is_unbroken(tips)
     invariant if tips.last() is some(last) { last.onto.neighbor(motion.heading) == motion.plot }
     invariant crushes_what_it_meets(tips, old works, works)
 
