@@ -21,6 +21,8 @@ pub type Mountain {
   pub readonly die: Die = Die.new(),
   pub readonly descents: Size = 0,
 }
+  // Only a descent moves the die or its gate.
+  claim every method except [descend] { @die == old @die and @descents == old @descents }
 
 pub Mountain is store.Row
 
@@ -64,12 +66,18 @@ fn Mountain.check_may_work(self, name: Name, plot: Plot) {
 
 // ## Descents
 
-pub fn Mountain.gate(self) -> Column { (first_gate + @descents * gate_stride) % grid.column_count }
+pub fn Mountain.gate(self) -> Column {
+  // It's column F at first, and five columns further east each time, wrapping around.
+  claim result == (5 + 5 * @descents) % 13
+
+  (first_gate + @descents * gate_stride) % grid.column_count
+}
 
 // Rolls the die to the valley, and carries it back to the ridge just as it lies.
 pub fn Mountain.descend(edit self) -> Descent uses nothing {
   spec tips = result.landings.map(landing => landing.tip)
 
+  claim route.enters_at(tips, old @gate())
   claim route.is_unbroken(tips) and tips.last()?.onto.row == grid.valley_row
   claim route.crushes_what_it_meets(tips, old @works, @works)
   claim harvest.rolls_from(old @die, result.landings)
@@ -77,6 +85,7 @@ pub fn Mountain.descend(edit self) -> Descent uses nothing {
   claim harvest.pays_first_touches(@fields, result.landings)
   claim harvest.pays_no_field_twice(result.landings)
   claim identical(@fields, old @fields)
+  claim @descents == old @descents + 1 and result.number == @descents
 
   gate = @gate()
   landings = harvest.reap(@die, route.tumble(edit @works, gate), @fields)

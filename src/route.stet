@@ -63,6 +63,11 @@ fn steer(works: Works, motion: Motion) -> (Motion, Plot?) {
   (open_ways.max_by(way => pull(works, motion, way)) else wanted, wanted.plot)
 }
 
+// The first tip is south from the ridge, onto the top plot of the gate's column.
+pub spec fn enters_at(tips: [Tip], gate: Column) -> Bool {
+  tips.first() is some(tip) and tip.heading is :south and tip.onto == Plot { column: gate, row: 0 }
+}
+
 pub spec fn is_unbroken(tips: [Tip]) -> Bool {
   every i in 1..tips.size { tips[i - 1].onto.neighbor(tips[i].heading) == tips[i].onto }
 }
@@ -84,6 +89,7 @@ pub fn tumble(edit works: Works, gate: Column) -> List<Tip> uses nothing {
   claim terminates
   claim never panics
   claim result.last() is some(last) and last.onto.row == valley_row
+  claim enters_at(result, gate)
   claim is_unbroken(result)
 
   claim crushes_what_it_meets(result, old works, works)
@@ -97,6 +103,12 @@ pub fn tumble(edit works: Works, gate: Column) -> List<Tip> uses nothing {
 
   while motion.plot.row < valley_row {
     decreases motion.energy()
+    invariant if tips.is_empty() {
+      motion.heading is :south and motion.plot == Plot { column: gate, row: 0 }
+    } else {
+      enters_at(tips, gate)
+    }
+
     invariant if tips.last() is some(last) { last.onto.neighbor(motion.heading) == motion.plot }
     invariant crushes_what_it_meets(tips, old works, works)
 
