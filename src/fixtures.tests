@@ -1,3 +1,25 @@
 import ./grid { Plot }
+import ./order { Order }
+import ./protocol
+import ./state { State }
 
 pub fn at(label: Str) -> Plot { Plot.parse(label) else panic("there's no such plot") }
+
+pub fn orders_in(line: Str) -> List<Order> {
+  :give(orders) = protocol.parse(line) else panic("those aren't orders")
+  orders
+}
+
+pub fn two_villages() -> State {
+  var state = State.new()
+  state.found("ash", "hash")
+  state.found("elm", "hash")
+  state
+}
+
+// Has the timekeeper come when the next descent is due.
+pub fn let_die_roll(edit state: State) {
+  if state.next_descent_at is none { state.keep_time(Moment.epoch(), 3m) }
+  due = state.next_descent_at else panic("the timekeeper has been")
+  state.keep_time(due, 3m)
+}

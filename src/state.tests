@@ -1,18 +1,10 @@
 import ./chart
-import ./protocol
-
-fn two_villages() -> State {
-  var state = State.new()
-  state.found("ash", "hash")
-  state.found("elm", "hash")
-  state
-}
+import ./fixtures { orders_in, two_villages }
 
 // As in the store, the orders edit a draft, which is kept only if they succeed.
 fn State.order(edit self, name: Name, line: Str) -> Cost {
-  :give(orders) = protocol.parse(line) else panic("those aren't orders")
   var draft = copy self
-  cost = draft.give_orders(name, orders)
+  cost = draft.give_orders(name, orders_in(line))
   self = draft
   cost
 }
