@@ -6,6 +6,7 @@ import ./ground { Work, Works }
 import ./harvest { Descent, Fields }
 import ./refusal { Refusal }
 import ./route
+import ./steering
 import ./village { Name }
 
 pub const rock_rows = 4  // Nothing grows this high, which leaves room to steer above every field.
@@ -78,7 +79,8 @@ pub fn Mountain.descend(edit self) -> Descent uses nothing {
   spec tips = result.landings.map(landing => landing.tip)
 
   claim route.enters_at(tips, old @gate())
-  claim route.is_unbroken(tips) and tips.last()?.onto.row == grid.valley_row
+  claim route.is_unbroken(tips) and route.rests_in_valley(tips)
+  claim steering.is_steered(tips, old @works)
   claim route.crushes_what_it_meets(tips, old @works, @works)
   claim harvest.rolls_from(old @die, result.landings)
   claim result.landings.last()?.die == @die

@@ -1,7 +1,10 @@
 // Where the die goes. This module knows nothing of faces, fields or villages, and uses no port, so
 // only slope, momentum and barriers can steer it.
+part proofs/route
+
 import ./grid { Column, Direction, opposite, Plot, valley_row }
 import ./ground { height, Works }
+import ./steering { is_steered, left_standing, momentum_on, Position, position }
 
 pub const max_momentum = 5
 pub const first_momentum = 2
@@ -35,7 +38,9 @@ fn Motion.tipped(self, heading: Direction) -> Motion? {
 }
 
 spec fn follows(motion: Motion, next: Motion) -> Bool {
-  motion.plot.neighbor(next.heading) == next.plot and next.energy() < motion.energy()
+  motion.plot.neighbor(next.heading) == next.plot
+    and next.energy() < motion.energy()
+    and next.momentum == steering.momentum_after(motion.momentum, motion.plot, next.plot)
 }
 
 // How strongly the die is drawn toward its next plot.
@@ -47,6 +52,33 @@ fn pull(works: Works, motion: Motion, next: Motion) -> Int {
   total
 }
 
+// Returns the tips that the die can make, in the order that settles ties.
+fn Motion.ways(self) -> List<Motion> {
+  claim are_ways_from(self, result)
+  claim every heading: Direction {
+    (@tipped(heading) is not none) == has_heading(result, heading)
+  }
+
+  Direction.all.filter_map(heading => @tipped(heading))
+}
+
+// Returns the first of the ways that pull the die hardest.
+fn strongest(works: Works, motion: Motion, ways: [Motion]) -> Motion? {
+  proved require are_ways_from(motion, ways)
+  claim (result is none) == ways.is_empty()
+  claim if result is some(best) { ways.has(best) }
+  claim if result is some(best) {
+    every way in ways { motion.among(works).prefers(best.heading, way.heading) }
+  }
+
+  best = ways[try ways.find_max_by(way => pull(works, motion, way))]
+  prove every way in ways { motion.among(works).prefers(best.heading, way.heading) } by {
+    strongest_pull_is_preferred(works, motion, best, way)
+  }
+
+  best
+}
+
 // Returns the die's next landing, and the bank that it strikes first, if one is in its way. If
 // banks block every way, it goes through the one that it struck.
 fn steer(works: Works, motion: Motion) -> (Motion, Plot?) {
@@ -54,18 +86,34 @@ fn steer(works: Works, motion: Motion) -> (Motion, Plot?) {
   claim never panics
   claim follows(motion, result.0)
   claim if result.1 is some(plot) { works.get(plot) == :bank }
+  claim motion.among(works).turns(result.0.heading, result.1)
 
-  ways = Direction.all.filter_map(heading => motion.tipped(heading))
-  wanted = ways.max_by(way => pull(works, motion, way)) else panic("south is always downhill")
+  spec at = motion.among(works)
+  proof tips_where_it_can(works, motion)
+  prove motion.tipped(:south) is not none
+  ways = motion.ways()
+  wanted = strongest(works, motion, ways) else panic("south is always downhill")
+  prove at.wants(wanted.heading)
   if works.get(wanted.plot) != :bank { return (wanted, none) }
 
   open_ways = ways.filter(way => works.get(way.plot) != :bank)
-  (open_ways.max_by(way => pull(works, motion, way)) else wanted, wanted.plot)
+  prove every heading: Direction { at.is_open(heading) == has_heading(open_ways, heading) }
+  aside = strongest(works, motion, open_ways)
+  prove if aside is some(way) { at.is_best_open(way.heading) } else { at.is_hemmed_in() }
+  (aside else wanted, wanted.plot)
 }
 
 // The first tip is south from the ridge, onto the top plot of the gate's column.
 pub spec fn enters_at(tips: [Tip], gate: Column) -> Bool {
   tips.first() is some(tip) and tip.heading is :south and tip.onto == Plot { column: gate, row: 0 }
+}
+
+// The die stops as soon as it's in the valley, and strikes nothing more.
+pub spec fn rests_in_valley(tips: [Tip]) -> Bool {
+  tips.last() is some(last)
+    and last.onto.row == valley_row
+    and last.struck_bank is none
+    and every i in 0..tips.size - 1 { tips[i].onto.row < valley_row }
 }
 
 pub spec fn is_unbroken(tips: [Tip]) -> Bool {
@@ -88,10 +136,11 @@ pub fn tumble(edit works: Works, gate: Column) -> List<Tip> uses nothing {
   // Whatever is built, the die reaches the valley, one plot at a time.
   claim terminates
   claim never panics
-  claim result.last() is some(last) and last.onto.row == valley_row
+  claim rests_in_valley(result)
   claim enters_at(result, gate)
   claim is_unbroken(result)
 
+  claim is_steered(result, old works)
   claim crushes_what_it_meets(result, old works, works)
 
   var tips = List<Tip>()
@@ -111,6 +160,12 @@ pub fn tumble(edit works: Works, gate: Column) -> List<Tip> uses nothing {
 
     invariant if tips.last() is some(last) { last.onto.neighbor(motion.heading) == motion.plot }
     invariant crushes_what_it_meets(tips, old works, works)
+    invariant SpecMap.of(works) == left_standing(old works, tips)
+    invariant motion.momentum == momentum_on(motion.plot, tips)
+    invariant is_steered(tips, old works)
+    invariant if tips.last() is some(last) {
+      position(old works, tips[..tips.size - 1], last).turns(motion.heading, last.struck_bank)
+    }
 
     (next, struck_bank) = steer(works, motion)
     tips.push(crush(edit works, motion, struck_bank))
