@@ -31,7 +31,13 @@ pub fn Mountain.new() -> Mountain { Mountain {} }
 
 // ## Fields
 
+pub spec fn Mountain.field_count(self, name: Name) -> Int {
+  @fields.entry_list().count(entry => entry.value == name)
+}
+
 pub fn Mountain.fields_of(self, name: Name) -> List<Plot> {
+  claim result.size == @field_count(name)
+
   @fields.filter_map((plot, owner) => if owner == name { plot } else { none })
 }
 

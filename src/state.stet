@@ -6,6 +6,7 @@ import ./grid { Plot }
 import ./harvest { Descent }
 import ./mountain { Mountain }
 import ./order { Cost, labor_to_build, leveling_labor, Order }
+import ./plan { are_allowed, empty_plan, plan_for }
 import ./refusal { Refusal }
 import ./village { has_paid, Name, Village }
 
@@ -49,7 +50,7 @@ pub fn State.is_deserted(self, name: Name) -> Bool {
   @village(name).is_deserted(@mountain.descents)
 }
 
-spec fn State.is_playing(self, name: Name) -> Bool {
+pub spec fn State.is_playing(self, name: Name) -> Bool {
   @villages.get(name) is some(village) and not village.is_deserted(@mountain.descents)
 }
 
@@ -57,6 +58,13 @@ spec fn State.is_playing(self, name: Name) -> Bool {
 
 // Carries out a village's orders in turn, and returns what it paid for them.
 pub fn State.give_orders(edit self, name: Name, orders: [Order]) -> Cost {
+  spec whole_plan = plan_for(old @mountain, name, orders)
+
+  // They're accepted just if they're allowed and the village can pay. Each is then carried out at
+  // its listed price, and no other plot changes.
+  claim succeeds == (are_allowed(old self, name, orders) and whole_plan.is_affordable(old self))
+  claim if succeeds { whole_plan.was_carried_out(@mountain, result) }
+
   // The village pays just what it's told, and nobody else pays.
   claim if succeeds {
     has_paid((old self).village(name), @village(name), result, @mountain.descents)
@@ -69,7 +77,10 @@ pub fn State.give_orders(edit self, name: Name, orders: [Order]) -> Cost {
   claim spares_rivals(old self, self, name)
 
   var cost = Cost {}
-  for order in orders {
+  for done, order in orders {
+    invariant are_allowed(old self, name, orders[..done])
+    invariant plan_for(old @mountain, name, orders[..done]).was_carried_out(@mountain, cost)
+    invariant @mountain.descents == old @mountain.descents
     invariant spares_rivals(old self, self, name)
 
     cost = cost.plus(@carry_out(name, order))
@@ -95,6 +106,11 @@ spec fn spares_rivals(before: State, after: State, name: Name) -> Bool {
 }
 
 fn State.carry_out(edit self, name: Name, order: Order) -> Cost {
+  spec start = empty_plan(old @mountain, name)
+
+  claim succeeds == start.allows(order, old self)
+  claim if succeeds { start.followed_by(order).was_carried_out(@mountain, result) }
+
   match order {
     :claim(plot) => {
       if @mountain.fields.get(plot) is some(owner) and (owner == name or not @is_deserted(owner)) {
