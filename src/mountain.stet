@@ -80,20 +80,26 @@ pub fn Mountain.gate(self) -> Column {
   (first_gate + @descents * gate_stride) % grid.column_count
 }
 
+// All the rules of a descent, and the mountain that it leaves.
+pub spec fn is_descent(before: Mountain, descent: Descent, after: Mountain) -> Bool {
+  tips = descent.landings.map(landing => landing.tip)
+  route.enters_at(tips, before.gate())
+    and route.is_unbroken(tips)
+    and route.rests_in_valley(tips)
+    and steering.is_steered(tips, before.works)
+    and route.crushes_what_it_meets(tips, before.works, after.works)
+    and harvest.rolls_from(before.die, descent.landings)
+    and descent.landings.last()?.die == after.die
+    and harvest.pays_first_touches(before.fields, descent.landings)
+    and harvest.pays_no_field_twice(descent.landings)
+    and identical(after.fields, before.fields)
+    and after.descents == before.descents + 1
+    and descent.number == after.descents
+}
+
 // Rolls the die to the valley, and carries it back to the ridge just as it lies.
 pub fn Mountain.descend(edit self) -> Descent uses nothing {
-  spec tips = result.landings.map(landing => landing.tip)
-
-  claim route.enters_at(tips, old @gate())
-  claim route.is_unbroken(tips) and route.rests_in_valley(tips)
-  claim steering.is_steered(tips, old @works)
-  claim route.crushes_what_it_meets(tips, old @works, @works)
-  claim harvest.rolls_from(old @die, result.landings)
-  claim result.landings.last()?.die == @die
-  claim harvest.pays_first_touches(@fields, result.landings)
-  claim harvest.pays_no_field_twice(result.landings)
-  claim identical(@fields, old @fields)
-  claim @descents == old @descents + 1 and result.number == @descents
+  claim is_descent(old self, result, self)
 
   gate = @gate()
   landings = harvest.reap(@die, route.tumble(edit @works, gate), @fields)

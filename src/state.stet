@@ -8,7 +8,7 @@ import ./mountain { Mountain }
 import ./order { Cost, labor_to_build, leveling_labor, Order }
 import ./plan { are_allowed, empty_plan, plan_for }
 import ./refusal { Refusal }
-import ./village { has_paid, Name, Village }
+import ./village { has_gained, has_paid, Name, Village }
 
 const max_villages = 10_000
 const events_kept = 100  // A client that falls further behind than this misses the oldest.
@@ -36,6 +36,18 @@ pub fn State.new() -> State { State {} }
 // ## Villages
 
 pub fn State.found(edit self, name: Name, password_hash: Str) {
+  // Any free name is accepted while there's room, and nothing changes for anyone else.
+  claim succeeds == (not (old @villages).has(name) and (old @villages).size() < 10_000)
+  claim if succeeds {
+    @villages.get(name) is some(village) and village.is_new(@mountain.descents)
+  }
+
+  claim every other: Name {
+    if other != name { @villages.get(other) == (old @villages).get(other) }
+  }
+
+  claim identical(@mountain, old @mountain)
+
   if @villages.has(name) { fail Refusal.name_taken }
   if @villages.size() >= max_villages { fail Refusal.too_many_villages }
   @villages.insert(name, Village(password_hash, @mountain.descents))
@@ -142,6 +154,26 @@ pub fn State.needs_timekeeper(self, now: Moment, interval: Duration) -> Bool {
 
 // Descents that were missed while the server was down aren't made up.
 pub fn State.keep_time(edit self, now: Moment, interval: Duration) {
+  spec is_due = old @next_descent_at is some(time) and now >= time
+
+  // The die rolls just when it's due, and the descent that's announced is the one that was
+  // forecast.
+  claim if is_due {
+    has_descended(old self, self)
+      and @event_count == old @event_count + 1
+      and @events.get(old @event_count) == :descended((old @mountain).forecast())
+  } else {
+    identical(self, State { ..old self, next_descent_at: @next_descent_at })
+  }
+
+  // The next is a whole interval later, and is never put off.
+  claim @next_descent_at
+    == if old @next_descent_at is some(time) and not is_due {
+      min(time, now + interval)
+    } else {
+      now + interval
+    }
+
   if not @needs_timekeeper(now, interval) { return }
   if @next_descent_at is some(due) and now >= due { @announce(:descended(@descend())) }
   @next_descent_at = now + interval
@@ -150,19 +182,15 @@ pub fn State.keep_time(edit self, now: Moment, interval: Duration) {
 fn State.descend(edit self) -> Descent {
   // What the lookout forecast is what happens.
   claim result == (old @mountain).forecast()
-
-  // Each village gets just what its fields yielded.
-  claim every name: Name {
-    if (old @villages).get(name) is some(before) {
-      has_gained(before, @villages.get(name), harvest.yield_for(name, result.landings))
-    }
-  }
+  claim has_descended(old self, self)
 
   descent = @mountain.descend()
   for at, landing in descent.landings {
     invariant every name: Name {
       if (old @villages).get(name) is some(before) {
         has_gained(before, @villages.get(name), harvest.yield_for(name, descent.landings[..at]))
+      } else {
+        not @villages.has(name)
       }
     }
 
@@ -175,10 +203,17 @@ fn State.descend(edit self) -> Descent {
   descent
 }
 
-spec fn has_gained(before: Village, after: Village?, grain: Int) -> Bool {
-  after is some(now)
-    and now.grain == before.grain + grain
-    and now.harvested == before.harvested + grain
+// The die has come down once, just as the lookout forecast, and each village has got just what its
+// fields yielded.
+spec fn has_descended(before: State, after: State) -> Bool {
+  forecast = before.mountain.forecast()
+  mountain.is_descent(before.mountain, forecast, after.mountain) and every name: Name {
+    if before.villages.get(name) is some(village) {
+      has_gained(village, after.villages.get(name), harvest.yield_for(name, forecast.landings))
+    } else {
+      not after.villages.has(name)
+    }
+  }
 }
 
 // ## Events

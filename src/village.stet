@@ -26,7 +26,20 @@ pub type Village {
 pub Village is store.Row
 
 pub fn Village.new(password_hash: Str, descents: Size) -> Village {
+  claim result.is_new(descents)
+
   Village { password_hash, last_worked: descents }
+}
+
+pub spec fn Village.is_new(self, descents: Size) -> Bool {
+  @grain == 0 and @harvested == 0 and @labor(descents) == 8 and @has_just_worked(descents)
+}
+
+// It has 8 labor after any later descent, and its fields are safe for a thousand of them.
+spec fn Village.has_just_worked(self, descents: Size) -> Bool {
+  every later: Size {
+    (later <= descents or @labor(later) == 8) and @is_deserted(later) == (later >= descents + 1_000)
+  }
 }
 
 // `descents` is how many there have been. Each one restores every village's labor, without a write.
@@ -43,11 +56,6 @@ pub fn Village.pay(edit self, cost: Cost, descents: Size) {
   claim succeeds == (cost.grain <= old @grain and cost.labor <= old @labor(descents))
   claim if succeeds { has_paid(old self, self, cost, descents) }
 
-  // Any order keeps a village's fields safe for a thousand descents.
-  claim if succeeds {
-    every later: Size { @is_deserted(later) == (later >= descents + 1_000) }
-  }
-
   labor = @labor(descents)
   if cost.grain > @grain { fail Refusal.short_of_grain(cost.grain - @grain) }
   if cost.labor > labor { fail Refusal.short_of_labor(cost.labor - labor) }
@@ -60,9 +68,18 @@ pub spec fn has_paid(before: Village, after: Village, cost: Cost, descents: Size
   after.grain == before.grain - cost.grain
     and after.labor(descents) == before.labor(descents) - cost.labor
     and after.harvested == before.harvested
+    and after.has_just_worked(descents)
 }
 
 pub fn Village.gather(edit self, face: Face) {
   @grain += face
   @harvested += face
+}
+
+// Its grain and its score went up by that much, and nothing else about it changed.
+pub spec fn has_gained(before: Village, after: Village?, grain: Int) -> Bool {
+  after is some(now)
+    and now.grain == before.grain + grain
+    and now.harvested == before.harvested + grain
+    and now == Village { ..before, grain: now.grain, harvested: now.harvested }
 }
