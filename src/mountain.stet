@@ -83,10 +83,7 @@ pub fn Mountain.gate(self) -> Column {
 // All the rules of a descent, and the mountain that it leaves.
 pub spec fn is_descent(before: Mountain, descent: Descent, after: Mountain) -> Bool {
   tips = descent.landings.map(landing => landing.tip)
-  route.enters_at(tips, before.gate())
-    and route.is_unbroken(tips)
-    and route.rests_in_valley(tips)
-    and steering.is_steered(tips, before.works)
+  steering.is_route(tips, before.works, before.gate())
     and route.crushes_what_it_meets(tips, before.works, after.works)
     and harvest.rolls_from(before.die, descent.landings)
     and descent.landings.last()?.die == after.die
@@ -110,6 +107,32 @@ pub fn Mountain.descend(edit self) -> Descent uses nothing {
 
 // The lookout runs the real descent on a copy, so the two can't differ.
 pub fn Mountain.forecast(self) -> Descent {
+  spec tips = result.landings.map(landing => landing.tip)
+
+  claim steering.is_route(tips, @works, @gate()) and harvest.rolls_from(@die, result.landings)
+
   var imagined = copy self
   imagined.descend()
+}
+
+// Between two descents, only a change to the works can change the path or the faces in a forecast.
+pub proof fn forecast_holds(earlier: Mountain, later: Mountain) {
+  require later.descents == earlier.descents, later.die == earlier.die, later.works == earlier.works
+  require earlier.forecast() returns _, later.forecast() returns _
+
+  spec first = earlier.forecast().landings
+  spec second = later.forecast().landings
+  claim first.size == second.size and every i, landing in first {
+    landing.tip.onto == second[i].tip.onto and landing.die == second[i].die
+  }
+
+  prove SpecMap.of(earlier.works) == SpecMap.of(later.works)
+  steering.there_is_only_one_route(
+    earlier.works,
+    later.works,
+    earlier.gate(),
+    first.map(landing => landing.tip),
+    second.map(landing => landing.tip),
+  )
+  harvest.same_tips_give_same_faces(earlier.die, first, second, first.size)
 }

@@ -1,5 +1,7 @@
 // The saved game. Each change edits a draft, which is discarded if the change fails, so a method
 // doesn't have to undo its earlier edits.
+part changes
+
 import server/saved_state
 import server/store
 import ./grid { Plot }
@@ -26,7 +28,17 @@ pub type State {
 pub State is store.Tables
 
 pub State is saved_state.Stored {
-  fn rules(_before: State, _after: State, edit _tx: saved_state.Tx) {}
+  // These are proved of every change that the server saves, including any that's added later.
+  fn rules(before: State, after: State, edit tx: saved_state.Tx) {
+    proved require if after.mountain.descents == before.mountain.descents {
+      die_has_waited(before, after) and nobody_has_gained(before, after)
+    } else {
+      has_descended(before, after) and before.next_descent_at is some(due) and due <= tx.now
+    }
+
+    proved require keeps_players_fields(before, after)
+    proved require if before.is_valid() { after.is_valid() }
+  }
 }
 
 pub const database = saved_state.Database<State>.new()
@@ -87,6 +99,7 @@ pub fn State.give_orders(edit self, name: Name, orders: [Order]) -> Cost {
   }
 
   claim spares_rivals(old self, self, name)
+  claim grants_only_to(old self, self, name)
 
   var cost = Cost {}
   for done, order in orders {
@@ -94,6 +107,7 @@ pub fn State.give_orders(edit self, name: Name, orders: [Order]) -> Cost {
     invariant plan_for(old @mountain, name, orders[..done]).was_carried_out(@mountain, cost)
     invariant @mountain.descents == old @mountain.descents
     invariant spares_rivals(old self, self, name)
+    invariant grants_only_to(old self, self, name)
 
     cost = cost.plus(@carry_out(name, order))
   }
@@ -114,6 +128,13 @@ spec fn spares_rivals(before: State, after: State, name: Name) -> Bool {
       after.mountain.fields.get(plot) == owner
         and after.mountain.works.get(plot) == before.mountain.works.get(plot)
     }
+  }
+}
+
+spec fn grants_only_to(before: State, after: State, name: Name) -> Bool {
+  every plot: Plot {
+    owner = after.mountain.fields.get(plot)
+    owner == name or owner == before.mountain.fields.get(plot)
   }
 }
 
@@ -201,19 +222,6 @@ fn State.descend(edit self) -> Descent {
   }
 
   descent
-}
-
-// The die has come down once, just as the lookout forecast, and each village has got just what its
-// fields yielded.
-spec fn has_descended(before: State, after: State) -> Bool {
-  forecast = before.mountain.forecast()
-  mountain.is_descent(before.mountain, forecast, after.mountain) and every name: Name {
-    if before.villages.get(name) is some(village) {
-      has_gained(village, after.villages.get(name), harvest.yield_for(name, forecast.landings))
-    } else {
-      not after.villages.has(name)
-    }
-  }
 }
 
 // ## Events

@@ -1,7 +1,9 @@
 // Which way the die has to turn, as the game's `rules` tell it to players. Only claims use this.
 // It shares the grid and the heights with route.stet, and mustn't call its code, or one slip
 // would change both.
-import ./grid { Direction, Plot }
+part proofs/steering
+
+import ./grid { Column, Direction, Plot }
 import ./ground { height, Work, Works }
 import ./route { Tip }
 
@@ -9,6 +11,13 @@ import ./route { Tip }
 pub spec data Position { plot: Plot, heading: Direction, momentum: Int, works: SpecMap<Plot, Work> }
 
 // ## A whole route
+
+pub spec fn is_route(tips: [Tip], works: Works, gate: Column) -> Bool {
+  route.enters_at(tips, gate)
+    and route.is_unbroken(tips)
+    and route.rests_in_valley(tips)
+    and is_steered(tips, works)
+}
 
 // Each tip after the first is the one that the written rules call for, among the works that the die
 // hasn't yet crushed.
@@ -47,6 +56,8 @@ pub spec fn momentum_after(momentum: Int, from: Plot, onto: Plot) -> Int {
 
 // Whether the die may leave by `taken`, after smashing `struck_bank`.
 pub spec fn Position.turns(self, taken: Direction, struck_bank: Plot?) -> Bool {
+  opaque
+
   any wanted: Direction {
     @wants(wanted)
       and if @is_banked(wanted) {
@@ -121,6 +132,28 @@ pub proof fn there_is_only_one_way(
 ) {
   require at.turns(one.0, one.1), at.turns(other.0, other.1)
   claim one == other
+}
+
+// The rules leave no choice, and it doesn't matter in which order the works were built.
+pub proof fn there_is_only_one_route(
+  works: Works,
+  same: Works,
+  gate: Column,
+  one: [Tip],
+  other: [Tip],
+) {
+  require SpecMap.of(works) == SpecMap.of(same),
+    is_route(one, works, gate),
+    is_route(other, same, gate)
+  claim one.size == other.size and start_alike(one, other, one.size)
+
+  routes_agree_up_to(works, same, gate, one, other, min(one.size, other.size) - 1)
+}
+
+pub spec fn start_alike(one: [Tip], other: [Tip], count: Int) -> Bool {
+  count <= min(one.size, other.size) and every i in 0..count {
+    one[i].onto == other[i].onto and one[i].heading == other[i].heading
+  }
 }
 
 // Labor on a chute isn't wasted, unless the die can't climb that way or a bank blocks it.

@@ -1,0 +1,59 @@
+// What one saved change may do to the game. Only claims use this.
+part of state
+
+// The die has come down once, just as the lookout forecast, and each village has got just what its
+// fields yielded.
+spec fn has_descended(before: State, after: State) -> Bool {
+  forecast = before.mountain.forecast()
+  mountain.is_descent(before.mountain, forecast, after.mountain) and every name: Name {
+    if before.villages.get(name) is some(village) {
+      has_gained(village, after.villages.get(name), harvest.yield_for(name, forecast.landings))
+    } else {
+      not after.villages.has(name)
+    }
+  }
+}
+
+spec fn die_has_waited(before: State, after: State) -> Bool {
+  after.mountain.die == before.mountain.die and after.mountain.gate() == before.mountain.gate()
+}
+
+// Grain, score and labor come only from a descent, apart from a new village's first labor.
+spec fn nobody_has_gained(before: State, after: State) -> Bool {
+  descents = before.mountain.descents
+  every name: Name {
+    match (before.villages.get(name), after.villages.get(name)) {
+      (some(was), some(now)) => now.grain <= was.grain
+        and now.harvested == was.harvested
+        and now.labor(descents) <= was.labor(descents)
+      (some(_), none) => false
+      (none, some(now)) => now.is_new(descents)
+      (none, none) => true
+    }
+  }
+}
+
+spec fn keeps_players_fields(before: State, after: State) -> Bool {
+  every plot: Plot {
+    if before.mountain.fields.get(plot) is some(owner) and before.is_playing(owner) {
+      after.mountain.fields.get(plot) == owner
+    }
+  }
+}
+
+// Each field has a village to pay, and each village will have 8 labor after any later descent.
+spec fn State.is_valid(self) -> Bool {
+  has_owners = every plot: Plot {
+    if @mountain.fields.get(plot) is some(owner) { @villages.has(owner) }
+  }
+
+  has_owners and every name: Name {
+    every later: Size {
+      if @villages.get(name) is some(village) and later > @mountain.descents {
+        village.labor(later) == 8
+      }
+    }
+  }
+}
+
+pub proof fn a_new_game_is_valid() { claim State.new().is_valid() }
