@@ -41,6 +41,14 @@ spec fn keeps_players_fields(before: State, after: State) -> Bool {
   }
 }
 
+spec fn keeps_passwords(before: State, after: State) -> Bool {
+  every name: Name {
+    if before.villages.get(name) is some(was) {
+      after.villages.get(name) is some(now) and now.login_hash() == was.login_hash()
+    }
+  }
+}
+
 // Each field has a village to pay, and each village will have 8 labor after any later descent.
 spec fn State.is_valid(self) -> Bool {
   has_owners = every plot: Plot {

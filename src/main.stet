@@ -8,9 +8,16 @@ import tasks
 import server/account
 import server/listener
 import server/saved_state
-import ./state { database }
+import ./state { database, State }
 import ./talk
 import ./timekeeper
+import ./sign_in
+import ./village { Village }
+
+// Orders come only from connections, and only a login reads a password's hash.
+claim never uses State.give_orders except [talk.handle_connection]
+claim never uses Village.login_hash except [sign_in.find_account]
+claim never uses sign_in.find_account except [sign_in.log_in]
 
 type Interval = Duration where it >= 1s, "has to be at least 1s"
 

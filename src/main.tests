@@ -120,6 +120,69 @@ test "a wrong name or password ends the connection" {
   })
 }
 
+test "a village's password opens no other village" {
+  with_server(() => {
+    found("ash")
+    connect("elm")
+    _ = send("elm", "found elm another-secret")
+    expect send("elm", "login elm another-secret").starts_with("Welcome back to elm.")
+    expect send("elm", "login ash another-secret") == "No: that name and password don't match."
+  })
+}
+
+test "asking for a name that's taken neither signs in to that village nor changes its password" {
+  with_server(() => {
+    found("ash")
+    connect("thief")
+    expect send("thief", "found ash another-secret") == "No: a village already has that name."
+    for line in ["bank F5", "try bank F5", "status"] {
+      expect send("thief", line).starts_with("No: you need a village first")
+    }
+
+    expect send("thief", "login ash another-secret") == "No: that name and password don't match."
+  })
+}
+
+// Returns all that a rival is sent, including news and refusals, in a game where ash has this
+// password.
+fn overheard_by_rival(password: Str) -> Text {
+  var heard = ""
+  with_server(() => {
+    for client in ["elm", "ash"] { connect(client) }
+    _ = send("ash", "found ash {password}")
+    _ = send("ash", "login ash {password}")
+    _ = send("ash", "claim F8, bank A1")
+    heard.add(receive("elm"))
+    for line in [
+      "found ash a-wild-guess",
+      "found elm a-wild-guess",
+      "claim F8",
+      "bank F8",
+      "try level F8",
+      "try level A1",
+      "level A1",
+      "map",
+      "forecast",
+      "status",
+      "villages",
+      "",
+      "villages",
+      "login ash a-wild-guess",
+    ] {
+      // The empty line has no reply, so it waits for the descent.
+      heard.add(write_bytes("elm", "{line}\n", 1m).bytes().utf8_lossy())
+    }
+  })
+
+  heard
+}
+
+test "nothing that a rival is sent depends on a village's password" {
+  heard = overheard_by_rival("tumbling-barn")
+  expect heard.contains("ash harvests 6!") and heard.ends_with("don't match.\n\n")
+  expect overheard_by_rival("A much longer secret") == heard
+}
+
 test "one address can't found villages without end" {
   with_server(() => {
     connect("crowd")

@@ -4,8 +4,9 @@ import server/account
 import server/credentials
 import server/rate
 import server/rules
+import server/saved_state
 import ./refusal { Refusal }
-import ./state { database }
+import ./state { database, State }
 import ./village { Name }
 
 // This lets in a classroom that shares one address.
@@ -13,6 +14,9 @@ const foundings = rate.Rate { name: "foundings", n: 60, per: 1h }
 
 // `source` stands for the client's address.
 pub fn found(source: u64, name: Name, password: Str) {
+  claim if succeeds { saved_state.Database.change returned _ }
+  claim before State.found(_, founded, _) { founded == name }
+
   if not rate.spend(foundings, "{source}", 1) { fail Refusal.too_fast }
   hash = account.check_and_hash(password, account.PasswordRules {}) catch e {
     if e.status == 400 { fail Refusal.bad_password(e.public_message()) }
@@ -23,6 +27,9 @@ pub fn found(source: u64, name: Name, password: Str) {
 }
 
 pub fn log_in(socket: net.Conn, name: Name, password: Str) {
+  claim if succeeds { account.authenticate_conn returned :known(_) }
+  claim before credentials.wrap_password(user, secret) { user == name and secret == password }
+
   given = credentials.wrap_password(name, password)
   match account.authenticate_conn(socket, given, claimed => find_account(claimed)) {
     :known(_) => {}
@@ -35,5 +42,5 @@ pub fn log_in(socket: net.Conn, name: Name, password: Str) {
 // Returns the village's name, its password's hash and its role, which is the same for everyone.
 fn find_account(name: Str) -> (Text, Text, Int)? {
   village = try database.state().villages.get(try Name.of(name))
-  (name, village.password_hash, 0)
+  (name, village.login_hash(), 0)
 }

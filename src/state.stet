@@ -36,7 +36,7 @@ pub State is saved_state.Stored {
       has_descended(before, after) and before.next_descent_at is some(due) and due <= tx.now
     }
 
-    proved require keeps_players_fields(before, after)
+    proved require keeps_players_fields(before, after) and keeps_passwords(before, after)
     proved require if before.is_valid() { after.is_valid() }
   }
 }
@@ -51,7 +51,9 @@ pub fn State.found(edit self, name: Name, password_hash: Str) {
   // Any free name is accepted while there's room, and nothing changes for anyone else.
   claim succeeds == (not (old @villages).has(name) and (old @villages).size() < 10_000)
   claim if succeeds {
-    @villages.get(name) is some(village) and village.is_new(@mountain.descents)
+    @villages.get(name) is some(village)
+      and village.is_new(@mountain.descents)
+      and village.login_hash() == password_hash
   }
 
   claim every other: Name {

@@ -41,6 +41,11 @@ type Session {
 }
 
 pub fn handle_connection(edit connection: listener.Connection) {
+  // A connection gives orders only for a village that it has founded or logged in to.
+  claim before State.give_orders(_, name, _) {
+    sign_in.found(name: name) returned _ or sign_in.log_in(name: name) returned _
+  }
+
   var session = Session { events_seen: database.state().event_count }
   connection.send("{greeting}\n\n")
   while not session.is_over {

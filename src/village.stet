@@ -16,7 +16,7 @@ pub type Labor = Int where 0 <= it <= labor_per_descent
 pub type Name = Text where 1 <= it.size <= max_name_size and it.bytes.all(byte => byte is 'a'..='z')
 
 pub type Village {
-  pub readonly password_hash: Text,
+  password_hash: Text,
   pub readonly grain: Size = 0,
   pub readonly harvested: Size = 0,  // This is its score, which spending doesn't lower.
   last_worked: Size,  // The number of descents that came before its latest order.
@@ -26,7 +26,7 @@ pub type Village {
 pub Village is store.Row
 
 pub fn Village.new(password_hash: Str, descents: Size) -> Village {
-  claim result.is_new(descents)
+  claim result.is_new(descents) and result.login_hash() == password_hash
 
   Village { password_hash, last_worked: descents }
 }
@@ -41,6 +41,9 @@ spec fn Village.has_just_worked(self, descents: Size) -> Bool {
     (later <= descents or @labor(later) == 8) and @is_deserted(later) == (later >= descents + 1_000)
   }
 }
+
+// Other modules can get the hash only this way, so that a claim in main.stet can say who does.
+pub fn Village.login_hash(self) -> Text { @password_hash }
 
 // `descents` is how many there have been. Each one restores every village's labor, without a write.
 pub fn Village.labor(self, descents: Size) -> Labor {
@@ -68,6 +71,7 @@ pub spec fn has_paid(before: Village, after: Village, cost: Cost, descents: Size
   after.grain == before.grain - cost.grain
     and after.labor(descents) == before.labor(descents) - cost.labor
     and after.harvested == before.harvested
+    and after.password_hash == before.password_hash
     and after.has_just_worked(descents)
 }
 
