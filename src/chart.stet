@@ -45,13 +45,7 @@ fn marks(state: State, viewer: Name?, plot: Plot) -> Text {
   var text = ""
   if state.mountain.fields.get(plot) is some(owner) {
     text.add(
-      if viewer == owner {
-        "*"
-      } else if state.is_deserted(owner) {
-        "?"
-      } else {
-        owner.first_bytes(1)
-      }
+      if viewer == owner { "*" } else if state.is_deserted(owner) { "?" } else { initial(owner) }
     )
   }
 
@@ -62,4 +56,9 @@ fn marks(state: State, viewer: Name?, plot: Plot) -> Text {
   }
 
   text
+}
+
+// A small v would pass for a chute to the south.
+fn initial(name: Name) -> Text {
+  if name.starts_with("v") { "V" } else { name.first_bytes(1) }
 }
