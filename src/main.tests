@@ -1,7 +1,8 @@
 // These tests run the real main on a simulated network, disk and clock.
+import random
 import tasks
 import server/scenarios {
-  checkpoint, power_loss, send_sigterm, set_disk_fault, start, wait, write_bytes,
+  checkpoint, close, move_clock, power_loss, send_sigterm, set_disk_fault, start, wait, write_bytes,
 }
 
 with scenarios
@@ -383,5 +384,115 @@ test "a silent visitor is dropped in the end, but a player may watch for good" {
     wait(35m)
     expect receive("visitor").ends_with("Goodbye: you were silent for too long.")
     expect send("ash", "status").starts_with("You have 0 grain")
+  })
+}
+
+// ## A whole game
+
+// A player's own books, kept only from receipts and forecasts.
+data Books {
+  name: Text,
+  grain: Int = 0,
+  labor: Int = 8,
+  harvested: Int = 0,
+  fields: List<Text> = [],
+}
+
+fn Books.check(self) {
+  fields = if @fields.is_empty() { "none yet." } else { "{@fields.join(" ")}\n" }
+  expect send(@name, "status").starts_with(
+    "You have {@grain} grain and {@labor} labor, and have harvested {@harvested} in all.\n"
+      + "Your fields: {fields}"
+  )
+}
+
+// Reads a number such as the 5 in "for 5 grain and 3 labor." A receipt leaves out a 0.
+fn amount_of(unit: Str, receipt: Str) -> Int {
+  (before, after) = receipt.cut_text(" {unit}")
+  if after is none { return 0 }
+  before.words().last()?.to_int() else panic("a number comes before its unit")
+}
+
+// Returns the face that the forecast's map shows on each plot of the path.
+fn forecast_faces() -> Map<Text, Int> {
+  var faces = Map<Text, Int>()
+  for row, line in send("ash", "forecast").lines()[2..18] {
+    for column, letter in "ABCDEFGHIJKLM".char_list() {
+      cell = line.bytes[5 + 5 * column..]
+      if cell[0] == '@' { faces["{letter}{row + 1}"] = Int(cell[1] - '0') }
+    }
+  }
+
+  faces
+}
+
+// Lets the die go, and returns the first face that the news tells of on each plot.
+fn narrated_faces() -> Map<Text, Int> {
+  move_clock(1h)
+  wait(1s)
+  var faces = Map<Text, Int>()
+  for line in write_bytes("ash", "\n", 1s).bytes().utf8_lossy().lines() {
+    ["*", _, "to", plot, face, ..] = line.words().list() else continue
+    _ = faces.get_or_insert(plot, Int(face[1] - '0'))
+  }
+
+  faces
+}
+
+// Gives one or two orders for plots on the die's path.
+fn Books.play(edit self, edit rng: random.Rng) {
+  faces = forecast_faces()
+  map = send(@name, "map")
+  orders = List.filled_by(1 + rng.below(2), _ => {
+    forms = ["claim _", "claim _", "bank _", "level _", "dig _ e", "dig _ w", "dig _ n"]
+    forms[rng.below(forms.size)].replace("_", faces.keys()[rng.below(faces.size)])
+  })
+
+  rehearsal = send(@name, "try {orders.join(", ")}").lines()[0]
+  receipt = send(@name, orders.join(", ")).lines()[0]
+  expect rehearsal.replace("Suppose you", "You") == receipt
+  if receipt.starts_with("No: ") {
+    expect send(@name, "map") == map and forecast_faces() == faces
+    return
+  }
+
+  claimed = orders.filter_map(order => order.strip_prefix("claim "))
+  if claimed.size == orders.size { expect forecast_faces() == faces }
+  for plot in claimed { @fields.push(plot) }
+  @grain -= amount_of("grain", receipt)
+  @labor -= amount_of("labor", receipt)
+}
+
+test "over several descents and a power failure, players get just what they were told" (seed: u32) {
+  set_time_limit(120s)
+  with_server(interval: "1h", () => {
+    var rng = random.new(seed)
+    var players = [Books { name: "ash" }, Books { name: "elm" }]
+    for books in players { found(books.name) }
+    failing_round = rng.below(5)
+    for round in 0..5 {
+      for _ in 0..5 { players[rng.below(2)].play(edit rng) }
+
+      faces = forecast_faces()
+      if round == failing_round {
+        power_loss()
+        start([])
+        for books in players {
+          close(books.name)
+          connect(books.name)
+          _ = send(books.name, "login {books.name} tumbling-barn")
+        }
+      }
+
+      for books in players { books.check() }
+      expect narrated_faces() == faces
+      for edit books in players {
+        harvest = books.fields.sum(plot => faces.get(plot) else 0)
+        books.grain += harvest
+        books.harvested += harvest
+        books.labor = 8
+        books.check()
+      }
+    }
   })
 }
