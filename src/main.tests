@@ -97,6 +97,15 @@ test "a short password is refused" {
   })
 }
 
+test "a password of 8 characters is enough, unless it's a common one" {
+  with_server(() => {
+    connect("ash")
+    expect send("ash", "found ash big die").starts_with("No: the password is too short.")
+    expect send("ash", "found ash iloveyou") == "No: that password is too common."
+    expect send("ash", "found ash big barn").starts_with("You founded ash.")
+  })
+}
+
 test "when two players want a name at once, one gets it" {
   with_server(() => {
     clients = ["first", "second"]
@@ -192,6 +201,12 @@ test "one address can't found villages without end" {
     }
 
     expect send("crowd", "found elm tumbling-barn").starts_with("No: too many of those")
+
+    wait(55m)
+    connect("early")
+    expect send("early", "found elm tumbling-barn").starts_with("No: too many of those")
+    wait(10m)
+    found("elm")
   })
 }
 
@@ -301,6 +316,48 @@ test "the die rolls on time, and pays what was forecast" {
   })
 }
 
+test "the die rolls every three minutes by default" {
+  scenarios.run(main, settings: ["--listen", "127.0.0.1:8090"], () => {
+    connect("visitor")
+    wait(178s)
+    expect send("visitor", "forecast").starts_with("Descent 1 ")
+    wait(3s)
+    expect send("visitor", "forecast").starts_with("Descent 2 ")
+  })
+}
+
+test "after a day's downtime, the die rolls at once, and only once" {
+  with_server(() => {
+    found("ash")
+    _ = send("ash", "claim F8")
+    power_loss()
+    move_clock(24h)
+    start([])
+    wait(2s)
+    expect status_after_login("ash").contains("harvested 6 in all")
+    expect send("ash again", "forecast").starts_with("Descent 2 ")
+  })
+}
+
+test "a chute that's dug as the die rolls counts wholly for that descent or for the next" {
+  with_server(interval: "1h", () => {
+    found("ash")
+    _ = send("ash", "claim F8")
+    set_disk_fault(:slow(200ms))
+    move_clock(1h)
+    wait(50ms * each(0..6))
+    reply = simulate(only: [], () => send("ash", "dig F4 w"))
+    wait(2s)
+    expect "{reply}{receive("ash")}".contains("You dug F4 west, for 2 labor.")
+
+    status = send("ash", "status")
+    is_standing = send("ash", "map").contains(" 54< ")
+    came_first = status.starts_with("You have 0 grain and 8 labor") and not is_standing
+    came_after = status.starts_with("You have 6 grain and 6 labor") and is_standing
+    expect came_first or came_after
+  })
+}
+
 test "whatever fails during a descent, the field is paid exactly once" {
   with_server(() => {
     found("ash")
@@ -374,6 +431,42 @@ test "a visitor watches the die tip by tip, and can skip to the end by typing" {
     expect rest.contains("*   south to D5  [2]  ash harvests 2!\n")
     expect rest.contains("* The die rests in the valley. Harvest: ash 2 (D5 2).\n")
     expect rest.ends_with("\n\n1. ash: 2 harvested, 1 field\n\n")
+  })
+}
+
+test "an order given during the telling is for the next descent, and its news skips to the end" {
+  with_server(() => {
+    found("ash")
+    _ = send("ash", "claim F8")
+    connect("visitor")
+    expect write_bytes("visitor", "", 1m).bytes() == "* The ridge rumbles. Descent 1 begins!\n"
+    _ = send("ash", "dig F4 w")
+
+    rest = receive("visitor")
+    expect rest.contains("*   south to F8  [6]  ash harvests 6!\n")
+    expect rest.ends_with("a new forecast.\n\n* ash dug F4 west.")
+    expect send("ash", "map").contains(" 54< ")
+    expect send("ash", "status").starts_with("You have 6 grain and 6 labor")
+  })
+}
+
+test "a village's other connection gets a rival's news, but not its own" {
+  with_server(() => {
+    for name in ["ash", "elm"] { found(name) }
+    _ = status_after_login("ash")
+    _ = send("ash", "bank A1")
+    _ = send("elm", "level A1")
+    expect receive("ash again") == "* elm leveled A1.\n* The lookout expects 0 grain for you."
+  })
+}
+
+test "a silent visitor has 30 minutes, however much news there is" {
+  with_server(interval: "3m", () => {
+    connect("visitor")
+    for _ in 0..3 { wait(590s) }
+    expect receive("visitor").ends_with("a new forecast.")
+    wait(1m)
+    expect receive("visitor").ends_with("Goodbye: you were silent for too long.")
   })
 }
 

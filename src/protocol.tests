@@ -4,6 +4,8 @@ expect parse("  FOUND Ash  Two Words ") == :found("ash", "Two Words")
 expect parse("found ash") fails :usage("found NAME PASSWORD")
 expect parse("found a\rb password") fails :bad_name
 expect parse("found abcdefghijklmnopq password") fails :bad_name
+expect parse("found abcdefghijklmnop password") == :found("abcdefghijklmnop", "password")
+expect parse("found ash2 password") fails :bad_name
 expect parse("quit now") fails :usage("quit")
 expect parse([0xff]) fails :unknown_command
 

@@ -30,6 +30,9 @@ pub fn log_in(socket: net.Conn, name: Name, password: Str) {
   claim if succeeds { account.authenticate_conn returned :known(_) }
   claim before credentials.wrap_password(user, secret) { user == name and secret == password }
 
+  // It saves nothing, so it can't keep a village from being deserted.
+  claim never uses saved_state.Database.change
+
   given = credentials.wrap_password(name, password)
   match account.authenticate_conn(socket, given, claimed => find_account(claimed)) {
     :known(_) => {}
