@@ -30,15 +30,6 @@ pub spec fn rolls_from(start: Die, landings: [Landing]) -> Bool {
   }
 }
 
-pub proof fn same_tips_give_same_faces(start: Die, one: [Landing], other: [Landing], count: Int) {
-  require rolls_from(start, one), rolls_from(start, other), 0 <= count <= min(one.size, other.size)
-  require every i in 0..count { one[i].tip.heading == other[i].tip.heading }
-  decreases count
-  claim every i in 0..count { one[i].die == other[i].die }
-
-  if count > 0 { same_tips_give_same_faces(start, one, other, count - 1) }
-}
-
 // A field pays its own village when the die first lands on it, and nothing else pays.
 pub spec fn pays_first_touches(fields: Fields, landings: [Landing]) -> Bool {
   every i, landing in landings {

@@ -134,5 +134,4 @@ pub proof fn forecast_holds(earlier: Mountain, later: Mountain) {
     first.map(landing => landing.tip),
     second.map(landing => landing.tip),
   )
-  harvest.same_tips_give_same_faces(earlier.die, first, second, first.size)
 }

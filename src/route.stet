@@ -71,12 +71,7 @@ fn strongest(works: Works, motion: Motion, ways: [Motion]) -> Motion? {
     every way in ways { motion.among(works).prefers(best.heading, way.heading) }
   }
 
-  best = ways[try ways.find_max_by(way => pull(works, motion, way))]
-  prove every way in ways { motion.among(works).prefers(best.heading, way.heading) } by {
-    strongest_pull_is_preferred(works, motion, best, way)
-  }
-
-  best
+  ways.max_by(way => pull(works, motion, way))
 }
 
 // Returns the die's next landing, and the bank that it strikes first, if one is in its way. If
@@ -168,6 +163,14 @@ pub fn tumble(edit works: Works, gate: Column) -> List<Tip> uses nothing {
     }
 
     (next, struck_bank) = steer(works, motion)
+
+    // This step keeps the proof of the last invariant quick.
+    proof steering.equal_positions_turn_alike(
+      motion.among(works),
+      Position { ..motion.among(works), works: left_standing(old works, tips) },
+      next.heading,
+      struck_bank,
+    )
     tips.push(crush(edit works, motion, struck_bank))
     motion = next
   }

@@ -20,11 +20,3 @@ proof fn tips_where_it_can(works: Works, motion: Motion) {
     motion.among(works).can_tip(way) == (motion.tipped(way) is not none)
   }
 }
-
-proof fn strongest_pull_is_preferred(works: Works, motion: Motion, one: Motion, other: Motion) {
-  require follows(motion, one), follows(motion, other)
-
-  spec lead = pull(works, motion, one) - pull(works, motion, other)
-  claim motion.among(works).prefers(one.heading, other.heading)
-    == (lead > 0 or (lead == 0 and Int(one.heading) <= Int(other.heading)))
-}

@@ -1,13 +1,12 @@
 // The induction behind `there_is_only_one_route`.
 part of steering
 
-proof fn is_steered_at(tips: [Tip], works: Works, at: Int) {
-  require is_steered(tips, works), 1 <= at < tips.size
-  claim position(works, tips[..at - 1], tips[at - 1])
-    .turns(tips[at].heading, tips[at - 1].struck_bank)
-}
-
-proof fn equal_positions_turn_alike(at: Position, same: Position, taken: Direction, struck: Plot?) {
+pub proof fn equal_positions_turn_alike(
+  at: Position,
+  same: Position,
+  taken: Direction,
+  struck: Plot?,
+) {
   require at == same, at.turns(taken, struck)
   claim same.turns(taken, struck)
 
@@ -34,8 +33,6 @@ proof fn routes_agree_up_to(
 
   if at > 0 {
     routes_agree_up_to(works, same, gate, one, other, at - 1)
-    is_steered_at(one, works, at)
-    is_steered_at(other, same, at)
     equal_positions_turn_alike(
       position(same, other[..at - 1], other[at - 1]),
       position(works, one[..at - 1], one[at - 1]),
