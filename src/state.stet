@@ -60,7 +60,7 @@ pub fn State.found(edit self, name: Name, password_hash: Str) {
     if other != name { @villages.get(other) == (old @villages).get(other) }
   }
 
-  claim identical(@mountain, old @mountain)
+  claim identical(@mountain, old @mountain) and @next_descent_at == old @next_descent_at
 
   if @villages.has(name) { fail Refusal.name_taken }
   if @villages.size() >= max_villages { fail Refusal.too_many_villages }
@@ -102,6 +102,7 @@ pub fn State.give_orders(edit self, name: Name, orders: [Order]) -> Cost {
 
   claim spares_rivals(old self, self, name)
   claim grants_only_to(old self, self, name)
+  claim @next_descent_at == old @next_descent_at
 
   var cost = Cost {}
   for done, order in orders {
