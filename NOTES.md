@@ -13,6 +13,7 @@
 5. The die crushes the works that it meets, and no others.
 6. Nobody else can spend my labor or grain, build on my fields, or take them while I'm playing.
 7. An order is carried out whole at its price, or it's refused and costs nothing.
+8. Only my password opens my village, and nothing that another player is sent gives it away.
 
 ## Other rules
 - The game's `rules` and `help` (src/manual.stet) give the die's motion, the prices, and when a village is deserted.
