@@ -275,7 +275,11 @@ test "whatever fails, orders are built and paid for together, and confirmed ones
     found("ash")
     reply = simulate(() => send("ash", "dig A5 east, bank B5"))
 
-    status = status_after_login("ash")
+    // The orders may still be on their way to the disk. A later one is confirmed only after them.
+    _ = status_after_login("ash")
+    expect send("ash again", "claim M16").starts_with("You claimed M16")
+
+    status = send("ash again", "status")
     map = send("ash again", "map")
     was_saved = map.contains("\n 5 | 50>  50#  ") and status.contains(" 5 labor")
     was_dropped = map.contains("\n 5 | 50   50   ") and status.contains(" 8 labor")
