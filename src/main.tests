@@ -454,6 +454,25 @@ test "an order given during the telling is for the next descent, and its news sk
   })
 }
 
+test "an order that's saved together with a descent is answered with that descent's harvest" {
+  with_server(interval: "1h", () => {
+    for name in ["ash", "elm"] { found(name) }
+    _ = send("elm", "claim E5")
+
+    // While the first order is being saved, the second and the descent queue up behind it.
+    set_disk_fault(:slow(1s))
+    _ = write_bytes("ash", "bank A1\n", 1ms)
+    wait(100ms * each(0..5))
+    _ = write_bytes("elm", "dig F4 w\n", 1ms)
+    move_clock(1h)
+    wait(30s)
+
+    heard = receive("elm")
+    expect heard.contains("Harvest: elm 2 (E5 2).")
+    expect heard.contains("You dug F4 west, for 2 labor.\nThe lookout expects 2 grain for you.")
+  })
+}
+
 test "a village's other connection gets a rival's news, but not its own" {
   with_server(() => {
     for name in ["ash", "elm"] { found(name) }
