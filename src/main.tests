@@ -612,3 +612,57 @@ test "over several descents and a power failure, players get just what they were
     }
   })
 }
+
+// ## The order of replies and news
+
+// Reads all that a player was sent, from the top, and holds each line to the ones before it.
+fn check_transcript(name: Str, transcript: Str) {
+  var descents = 0, grain = 0, labor = 8
+  var promised_grain: Int? = none
+  for line in transcript.lines() {
+    if line.contains("The lookout expects ") {
+      promised_grain = grain + amount_of("grain", line)
+    } else if line.starts_with("You have ") {
+      expect line.starts_with("You have {grain} grain and {labor} labor")
+    } else if line.starts_with("You ") {
+      labor -= amount_of("labor", line)
+    } else if line.starts_with("Descent ") {
+      expect line.starts_with("Descent {descents + 1} ")
+    } else if line.cut_text(" {name} harvests ").1 is some(face) {
+      grain += Int(face[0] - '0')
+    } else if line.starts_with("* The die rests") {
+      expect promised_grain == grain
+      descents += 1
+      labor = 8
+    }
+  }
+
+  expect descents == 1
+}
+
+test "however requests race the die, replies and news come in the order of events" (seed: u32) {
+  set_time_limit(120s)
+  with_server(interval: "1h", () => {
+    var rng = random.new(seed), transcripts = Map<Text, Text>()
+    names = ["ash", "elm"]
+    for name in names { found(name) }
+    transcripts["ash"] = "{send("ash", "claim F8")}\n"
+    transcripts["elm"] = "{send("elm", "claim E5")}\n"
+
+    set_disk_fault(:slow(300ms * rng.below(5)))
+    due_turn = rng.below(10)
+    for turn in 0..10 {
+      if turn == due_turn { move_clock(1h) }
+      name = names[rng.below(2)]
+      lines = ["dig F4 w", "level F4", "bank F7", "bank A{turn + 1}", "status", "forecast"]
+      line = lines[rng.below(lines.size)]
+      transcripts[name].add(write_bytes(name, "{line}\n", 1ms).bytes().utf8_lossy())
+      wait(100ms * rng.below(4))
+    }
+
+    wait(1m)
+    for name in names {
+      check_transcript(name, "{transcripts[name]}{receive(name)}\n{send(name, "status")}")
+    }
+  })
+}
