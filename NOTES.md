@@ -19,6 +19,7 @@
 - The game's `rules` and `help` (src/manual.stet) give the die's motion, the prices, and when a village is deserted.
 - Every game has the same mountain, of 13 columns and 16 rows. The die first starts above column F, and five columns further east each time, wrapping around.
 - A descent is settled in an instant and then narrated, so an order given during the telling is for the next one. Typing a line, or more news, skips to the end.
+- Replies and news come in the order of events, so news may come between a request and its reply. The lookout always speaks of the next descent to be told.
 - After downtime, an overdue descent happens at once. Others that were missed aren't made up.
 - Works belong to nobody, and stand until they're crushed or leveled. A claimed plot keeps its work.
 - Logging in isn't an order, so it doesn't keep a village from being deserted.

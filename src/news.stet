@@ -7,14 +7,32 @@ import ./village { Name }
 // A paced story is told a line at a time.
 pub data Story { lines: List<Text>, is_paced: Bool = false }
 
-// Returns none for the viewer's own doings, which have had their reply.
-pub fn story(state: State, event: Event, viewer: Name?) -> Story? {
+// Tells what happened between two values of the state's `event_count`.
+pub fn stories(state: State, seen: Size, until: Size, viewer: Name?) -> List<Story> {
+  if seen == until { return [] }
+  events = state.events_since(seen)
+  first_number = state.event_count - events.size
+
+  // The die may have rolled since an order, so go backward to know which descent followed each.
+  var next_descent = state.mountain.forecast(), told = List<Story>()
+  for index, event in reverse events {
+    if event is :descended(descent) { next_descent = descent }
+    if first_number + index >= until { continue }
+    if story(event, next_descent, viewer) is some(each) { told.push(each) }
+  }
+
+  told.reverse()
+  told
+}
+
+// Returns none for the viewer's own doings, which have their reply.
+fn story(event: Event, next_descent: Descent, viewer: Name?) -> Story? {
   match event {
     :founded(name) | :worked(name, _) if viewer == name => none
     :founded(name) => Story { lines: ["* The village of {name} is founded."] }
     :worked(name, orders) => {
       var told: List<Text> = ["* {name} {report.deeds(orders)}."]
-      if viewer is some(own) { told.push("* {report.outlook(state, own)}") }
+      if viewer is some(own) { told.push("* {report.outlook(next_descent, own)}") }
       Story { lines: told }
     }
     :descended(descent) => Story { lines: narrate(descent), is_paced: true }

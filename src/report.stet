@@ -88,8 +88,8 @@ fn countdown(state: State, now: Moment) -> Text {
   "The die rolls in {seconds / 60}:{(seconds % 60).zero_pad(2)}."
 }
 
-pub fn outlook(state: State, name: Name) -> Text {
-  "The lookout expects {state.mountain.forecast().harvest_of(name)} grain for you."
+pub fn outlook(next_descent: Descent, name: Name) -> Text {
+  "The lookout expects {next_descent.harvest_of(name)} grain for you."
 }
 
 pub fn forecast(state: State, viewer: Name?, now: Moment) -> Text {

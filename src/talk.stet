@@ -9,6 +9,7 @@ import server/saved_state
 import ./chart
 import ./manual
 import ./news
+import ./order { Order }
 import ./protocol { Request }
 import ./refusal { Refusal }
 import ./report
@@ -40,6 +41,12 @@ type Session {
   is_over: Bool = false,
 }
 
+// A reply shows the game as it was after `event_count` events, and goes out right after their news.
+data Reply { text: Text, event_count: Size }
+
+// For a text that shows the game as it is now.
+fn Reply.new(text: Str) -> Reply { Reply { text, event_count: database.state().event_count } }
+
 pub fn handle_connection(edit connection: listener.Connection) {
   // A connection gives orders only for a village that it has founded or logged in to.
   claim before State.give_orders(_, name, _) {
@@ -54,7 +61,12 @@ pub fn handle_connection(edit connection: listener.Connection) {
     line =
       connection.read_line_or(max_line_size, more_news.key, () => more_news.is_due()) else continue
     if line.trim().is_empty() { continue }
-    connection.send("{session.respond(connection, line)}\n\n")
+    reply = session.respond(connection, line)
+    for story in session.take_stories(reply.event_count) {
+      send_at_once(edit connection, story.lines)
+    }
+
+    connection.send("{reply.text}\n\n")
 
     // A player may just watch.
     if session.village is not none { connection.idle_timeout = forever }
@@ -63,7 +75,7 @@ pub fn handle_connection(edit connection: listener.Connection) {
 
 // Sends what has happened since the last call, and returns a watch for what happens next.
 fn Session.send_news(edit self, edit connection: listener.Connection) -> saved_state.Watch {
-  stories = @take_stories(database.state())
+  stories = @take_stories(database.state().event_count)
   more_news = database.watch(state => state.event_count > @events_seen) catch _ {
     fail listener.EndReason.aborted
   }
@@ -72,16 +84,20 @@ fn Session.send_news(edit self, edit connection: listener.Connection) -> saved_s
     if story.is_paced {
       send_slowly(edit connection, story.lines, more_news)
     } else {
-      connection.send("{story.lines.join("\n")}\n\n")
+      send_at_once(edit connection, story.lines)
     }
   }
 
   more_news
 }
 
-fn Session.take_stories(edit self, state: State) -> List<news.Story> {
-  seen = replace(edit @events_seen, state.event_count)
-  state.events_since(seen).filter_map(event => news.story(state, event, @village))
+fn Session.take_stories(edit self, until: Size) -> List<news.Story> {
+  seen = replace(edit @events_seen, until)
+  news.stories(database.state(), seen, until, @village)
+}
+
+fn send_at_once(edit connection: listener.Connection, lines: [Text]) {
+  connection.send("{lines.join("\n")}\n\n")
 }
 
 // The rest comes at once if the player types or there's more news, so nothing waits for the show.
@@ -95,7 +111,7 @@ fn send_slowly(edit connection: listener.Connection, lines: [Text], more_news: s
   connection.send("\n")
 }
 
-fn Session.respond(edit self, connection: listener.Connection, line: [u8]) -> Text {
+fn Session.respond(edit self, connection: listener.Connection, line: [u8]) -> Reply {
   request = protocol.parse(line) catch refusal {
     // A player may mistype, but a client that opens with something else may be speaking another
     // protocol, and its later lines mustn't run as commands.
@@ -115,8 +131,8 @@ fn Session.respond(edit self, connection: listener.Connection, line: [u8]) -> Te
   }
 }
 
-fn Session.carry_out(edit self, connection: listener.Connection, request: Request) -> Text {
-  match request {
+fn Session.carry_out(edit self, connection: listener.Connection, request: Request) -> Reply {
+  text: Text = match request {
     :found(name, password) => {
       sign_in.found(connection.source(), name, password)
       @village = name
@@ -127,11 +143,7 @@ fn Session.carry_out(edit self, connection: listener.Connection, request: Reques
       @village = name
       "Welcome back to {name}.\n{@status()}"
     }
-    :give(orders) => {
-      name = @signed_in()
-      cost = database.change(rules.no_caller(), (state, _) => state.give_orders(name, orders))
-      "{report.receipt(orders, cost)}\n{report.outlook(database.state(), name)}"
-    }
+    :give(orders) => return save_orders(@signed_in(), orders)
     :rehearse(orders) => report.rehearsal(database.state(), @signed_in(), orders, Clock.now())
     :map => chart.relief(database.state(), @village)
     :forecast => report.forecast(database.state(), @village, Clock.now())
@@ -144,21 +156,34 @@ fn Session.carry_out(edit self, connection: listener.Connection, request: Reques
       "Goodbye."
     }
   }
+
+  Reply(text)
+}
+
+// The reply is made inside the change, since the die may have rolled by the time that it's saved.
+fn save_orders(name: Name, orders: [Order]) -> Reply {
+  database.change(rules.no_caller(), (state, _) => {
+    cost = state.give_orders(name, orders)
+    Reply {
+      text: "{report.receipt(orders, cost)}\n{report.outlook(state.mountain.forecast(), name)}",
+      event_count: state.event_count,
+    }
+  })
 }
 
 fn Session.signed_in(self) -> Name { @village else fail Refusal.not_signed_in }
 
 fn Session.status(self) -> Text { report.status(database.state(), @signed_in(), Clock.now()) }
 
-fn refuse(refusal: Refusal) -> Text { "No: {refusal.explanation()}" }
+fn refuse(refusal: Refusal) -> Reply { Reply("No: {refusal.explanation()}") }
 
-fn apologize(failure: error.Error) -> Text {
+fn apologize(failure: error.Error) -> Reply {
   Log.line("a request failed: {failure}")
   if failure.had_no_effect() {
-    return "Error: the server can't do that now. Try again later."
+    return Reply("Error: the server can't do that now. Try again later.")
   }
 
-  "Error: the server can't tell whether that was saved. Look before you repeat it."
+  Reply("Error: the server can't tell whether that was saved. Look before you repeat it.")
 }
 
 pub fn send_goodbye(socket: net.Conn, reason: listener.EndReason) {
