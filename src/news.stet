@@ -9,6 +9,9 @@ pub data Story { lines: List<Text>, is_paced: Bool = false }
 
 // Tells what happened between two values of the state's `event_count`.
 pub fn stories(state: State, seen: Size, until: Size, viewer: Name?) -> List<Story> {
+  // However far behind a client is, its connection holds the telling of one descent at most.
+  claim result.count(each => each.is_paced) <= 1
+
   if seen == until { return [] }
   events = state.events_since(seen)
   first_number = state.event_count - events.size
