@@ -7,24 +7,26 @@ import ./village { Name }
 // A paced story is told a line at a time.
 pub data Story { lines: List<Text>, is_paced: Bool = false }
 
-// Tells what happened between two values of the state's `event_count`.
-pub fn stories(state: State, seen: Size, until: Size, viewer: Name?) -> List<Story> {
+// Tells of the events after the first `seen`, and counts them in it. It stops when that reaches
+// `until`, or after a descent.
+pub fn stories(state: State, edit seen: Size, until: Size, viewer: Name?) -> List<Story> {
   // However far behind a client is, its connection holds the telling of one descent at most.
   claim result.count(each => each.is_paced) <= 1
 
-  if seen == until { return [] }
-  events = state.events_since(seen)
-  first_number = state.event_count - events.size
+  // It catches up in the end, and doesn't run ahead.
+  claim if old seen < until { old seen < seen <= until }
 
-  // The die may have rolled since an order, so go backward to know which descent followed each.
-  var next_descent = state.mountain.forecast(), told = List<Story>()
-  for index, event in reverse events {
-    if event is :descended(descent) { next_descent = descent }
-    if first_number + index >= until { continue }
-    if story(event, next_descent, viewer) is some(each) { told.push(each) }
+  if seen == until { return [] }
+  next_descent = state.descent_after(seen)
+  var told = List<Story>()
+  while seen < until {
+    seen += 1
+    event = state.event(seen - 1) else continue
+    each = story(event, next_descent, viewer) else continue
+    told.push(each)
+    if each.is_paced { break }
   }
 
-  told.reverse()
   told
 }
 

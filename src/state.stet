@@ -235,5 +235,14 @@ fn State.announce(edit self, take event: Event) {
   @event_count += 1
 }
 
-// `seen` is an earlier value of `event_count`.
-pub fn State.events_since(self, seen: Size) -> List<Event> { @events.all().from(seen).values() }
+// Events are numbered from 0. Returns none for one that's no longer kept.
+pub fn State.event(self, number: Size) -> Event? { @events.get(number) }
+
+// Returns the descent that followed the first `seen` events, or the forecast if it's yet to come.
+pub fn State.descent_after(self, seen: Size) -> Descent {
+  for row in @events.all().from(seen) {
+    if row.value() is :descended(descent) { return descent }
+  }
+
+  @mountain.forecast()
+}

@@ -112,6 +112,9 @@ test "only the latest events are kept" {
   var state = State.new()
   for turn in 0..=150 { _ = state.descents_at(3m * turn) }
 
-  expect state.events_since(0).size == 100
-  expect state.events_since(149) is [:descended(descent)] and descent.number == 150
+  for number in 0..=150 {
+    expect (state.event(number) is not none) == (50 <= number < 150)
+  }
+
+  expect state.event(149) is some(:descended(descent)) and descent.number == 150
 }

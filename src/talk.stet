@@ -24,6 +24,7 @@ pub const options: listener.Options = listener.Options {
   idle_timeout: 30m,
   read_timeout: 2m,
   shutdown_timeout: 4s,
+  memory_per_connection: 256 << 10,  // Most of this is for requests and replies that pile up.
   limits: tasks.Limits { cpu: :per_slice(10s), memory: account.hash_memory_bytes + (4 << 20) },
 }
 
@@ -62,18 +63,22 @@ pub fn handle_connection(edit connection: listener.Connection) {
       connection.read_line_or(max_line_size, more_news.key, () => more_news.is_due()) else continue
     if line.trim().is_empty() { continue }
     reply = session.respond(connection, line)
-    for story in session.take_stories(reply.event_count) {
-      send_at_once(edit connection, story.lines)
-    }
-
-    connection.send("{reply.text}\n\n")
+    session.send_reply(edit connection, reply)
 
     // A player may just watch.
     if session.village is not none { connection.idle_timeout = forever }
   }
 }
 
-// Sends what has happened since the last call, and returns a watch for what happens next.
+fn Session.send_reply(edit self, edit connection: listener.Connection, reply: Reply) {
+  while @events_seen < reply.event_count {
+    for story in @take_stories(reply.event_count) { send_at_once(edit connection, story.lines) }
+  }
+
+  connection.send("{reply.text}\n\n")
+}
+
+// Sends the news as far as the next descent, and returns a watch that's due when there's more.
 fn Session.send_news(edit self, edit connection: listener.Connection) -> saved_state.Watch {
   stories = @take_stories(database.state().event_count)
   more_news = database.watch(state => state.event_count > @events_seen) catch _ {
@@ -92,8 +97,7 @@ fn Session.send_news(edit self, edit connection: listener.Connection) -> saved_s
 }
 
 fn Session.take_stories(edit self, until: Size) -> List<news.Story> {
-  seen = replace(edit @events_seen, until)
-  news.stories(database.state(), seen, until, @village)
+  news.stories(database.state(), edit @events_seen, until, @village)
 }
 
 fn send_at_once(edit connection: listener.Connection, lines: [Text]) {

@@ -44,6 +44,7 @@ start_server 10s
 connect
 ask "login upperlongnamedaa tumbling-barn" "Welcome back"
 fill_server
+((${#crowd[@]} >= 60)) || fail "only ${#crowd[@]} visitors were let in"
 
 for watcher in "$client" "${crowd[@]}"; do await "$watcher" "Descent 1 begins!"; done
 ask "bank A1" "You banked A1"
@@ -53,4 +54,6 @@ for visitor in "${crowd[@]}"; do await "$visitor" "banked A1."; done
 requests=$(printf 'help\nrules\nmap\nforecast\nvillages\n%.0s' {1..200})
 for visitor in "${crowd[@]}"; do printf '%s\nquit\n' "$requests" >&"$visitor"; done
 ask "bank A2" "You banked A2"
-for visitor in "${crowd[@]}"; do timeout 30 grep -q '^Goodbye\.$' <&"$visitor"; done
+for visitor in "${crowd[@]}"; do
+  timeout 30 grep -q '^Goodbye\.$' <&"$visitor" || fail "a visitor was cut off"
+done

@@ -2,6 +2,11 @@
 set -e
 trap 'kill "$server" 2> /dev/null || true' EXIT
 
+fail() {
+  echo "$1"
+  exit 1
+}
+
 # Starts the server, with $1 between descents.
 start_server() {
   exec {output}< <(exec "$PROGRAM" --listen "127.0.0.1:$PORT" --every "$1")
@@ -20,8 +25,7 @@ await() {
   while read -r -t 30 -u "$1" line; do
     if [[ $line == *"$2"* ]]; then return; fi
   done
-  echo "never received: $2"
-  exit 1
+  fail "never received: $2"
 }
 
 # Sends $1 on the latest connection, and awaits $2.

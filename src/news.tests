@@ -1,0 +1,23 @@
+import ./fixtures { let_die_roll, orders_in, two_villages }
+
+test "a client that's far behind hears the last 100 events in order, with the lookout's word then" {
+  var state = two_villages(), expected = List<Text>()
+  _ = state.give_orders("ash", orders_in("claim F8"))
+  for number in 1..=60 {
+    order = if state.mountain.works.is_empty() { "bank A1" } else { "level A1" }
+    _ = state.give_orders("elm", orders_in(order))
+    grain = state.village("ash").grain
+    let_die_roll(edit state)
+    expected.push("* The lookout expects {state.village("ash").grain - grain} grain for you.")
+    expected.push("* The ridge rumbles. Descent {number} begins!")
+  }
+
+  var seen: Size = 0, heard = List<Text>()
+  while seen < state.event_count {
+    for each in stories(state, edit seen, state.event_count, "ash") {
+      heard.push(if each.is_paced { each.lines[0] } else { each.lines[1] })
+    }
+  }
+
+  expect heard == expected.last_items(100)
+}
