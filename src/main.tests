@@ -106,6 +106,14 @@ test "a password of 8 characters is enough, unless it's a common one" {
   })
 }
 
+test "a village's name, which everyone is sent, can't be its password" {
+  with_server(() => {
+    connect("player")
+    expect send("player", "found stonewick stonewick")
+      == "No: the password can't be your village's name, which everyone sees."
+  })
+}
+
 test "when two players want a name at once, one gets it" {
   with_server(() => {
     clients = ["first", "second"]
