@@ -114,6 +114,20 @@ test "a village's name, which everyone is sent, can't be its password" {
   })
 }
 
+test "no name opens its own village, whichever letters are capitals" (seed: u32) {
+  set_time_limit(120s)
+  var rng = random.new(seed), password = ""
+  for _ in 0..8 + rng.below(9) {
+    password.push_char(Char(u8(rng.below(26)) + if rng.chance(0.5) { 'A' } else { 'a' }))
+  }
+
+  with_server(() => {
+    for client in ["player", "thief"] { connect(client) }
+    _ = send("player", "found {password} {password}")
+    expect send("thief", "login {password} {password}") == "No: that name and password don't match."
+  })
+}
+
 test "when two players want a name at once, one gets it" {
   with_server(() => {
     clients = ["first", "second"]
