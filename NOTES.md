@@ -25,7 +25,7 @@
 - Logging in isn't an order, so it doesn't keep a village from being deserted.
 - `villages` shows the first 20 and your own. Ties go by name.
 - The maps mark a rival's field with its first letter, but use `V` for v, which is a chute.
-- A name is 1 to 16 letters. A password is the rest of the line, has at least 8 characters, and isn't one of the commonest. Case matters only in a password.
+- A name is 1 to 16 letters. A password is the rest of the line, has at least 8 characters, and isn't one of the commonest or the village's own name. Case matters only in a password.
 - There's room for 10,000 villages, and one address may try to found 60 in an hour.
 - There's room for two connections for each MB of the server's memory limit (`STET_MEMORY`), if it has the file descriptors. Later ones are told that it's full.
  and hear the news, and is dropped after 30 silent minutes. A village may have several connections, and gets no news of its own orders.

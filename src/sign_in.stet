@@ -18,6 +18,10 @@ pub fn found(source: u64, name: Name, password: Str) {
   claim before State.found(_, founded, _) { founded == name }
 
   if not rate.spend(foundings, "{source}", 1) { fail Refusal.too_fast }
+  if password.equals_no_case_ascii(name) {
+    fail Refusal.bad_password("the password can't be your village's name, which everyone sees")
+  }
+
   hash = account.check_and_hash(password, account.PasswordRules {}) catch e {
     if e.status == 400 { fail Refusal.bad_password(e.public_message()) }
     fail e
