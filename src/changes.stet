@@ -41,6 +41,17 @@ spec fn keeps_players_fields(before: State, after: State) -> Bool {
   }
 }
 
+// No change brings forward the day when a village's fields can be taken.
+spec fn hastens_no_desertion(before: State, after: State) -> Bool {
+  every name: Name {
+    every descents: Size {
+      if before.villages.get(name) is some(was) and not was.is_deserted(descents) {
+        after.villages.get(name) is some(now) and not now.is_deserted(descents)
+      }
+    }
+  }
+}
+
 spec fn keeps_passwords(before: State, after: State) -> Bool {
   every name: Name {
     if before.villages.get(name) is some(was) {
@@ -49,7 +60,8 @@ spec fn keeps_passwords(before: State, after: State) -> Bool {
   }
 }
 
-// Each field has a village to pay, and each village will have 8 labor after any later descent.
+// Each field has a village to pay. Each village will have 8 labor after any later descent, and will
+// be deserted within 1,000 of them unless it gives an order.
 spec fn State.is_valid(self) -> Bool {
   has_owners = every plot: Plot {
     if @mountain.fields.get(plot) is some(owner) { @villages.has(owner) }
@@ -59,6 +71,7 @@ spec fn State.is_valid(self) -> Bool {
     every later: Size {
       if @villages.get(name) is some(village) and later > @mountain.descents {
         village.labor(later) == 8
+          and if later >= @mountain.descents + 1_000 { village.is_deserted(later) }
       }
     }
   }

@@ -19,6 +19,10 @@ claim never uses State.give_orders except [talk.handle_connection]
 claim never uses Village.login_hash except [sign_in.find_account]
 claim never uses sign_in.find_account except [sign_in.log_in]
 
+// Only the timekeeper lets the die go, and no founding skips the checks in sign_in.stet.
+claim never uses State.keep_time except [timekeeper.run]
+claim never uses State.found except [sign_in.found]
+
 type Interval = Duration where it >= 1s, "has to be at least 1s"
 
 data Options is cli.Cli {

@@ -15,7 +15,13 @@ const foundings = rate.Rate { name: "foundings", n: 60, per: 1h }
 // `source` stands for the client's address.
 pub fn found(source: u64, name: Name, password: Str) {
   claim if succeeds { saved_state.Database.change returned _ }
-  claim before State.found(_, founded, _) { founded == name }
+
+  // What's saved is that name and the library's hash of that password, within the address's limit.
+  claim before State.found(_, founded, saved) {
+    founded == name
+      and account.check_and_hash(plaintext: password) returned saved
+      and rate.spend returned true
+  }
 
   if not rate.spend(foundings, "{source}", 1) { fail Refusal.too_fast }
   if password.equals_no_case_ascii(name) {

@@ -37,7 +37,7 @@ pub State is saved_state.Stored {
     }
 
     proved require keeps_players_fields(before, after) and keeps_passwords(before, after)
-    proved require if before.is_valid() { after.is_valid() }
+    proved require if before.is_valid() { after.is_valid() and hastens_no_desertion(before, after) }
   }
 }
 

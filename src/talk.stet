@@ -54,6 +54,9 @@ pub fn handle_connection(edit connection: listener.Connection) {
     sign_in.found(name: name) returned _ or sign_in.log_in(name: name) returned _
   }
 
+  // It saves only orders and foundings, so nothing else that it does can touch a rival.
+  claim never uses saved_state.Database.change except [save_orders, sign_in.found]
+
   var session = Session { events_seen: database.state().event_count }
   connection.send("{greeting}\n\n")
   while not session.is_over {

@@ -1,7 +1,7 @@
 // Lets the die go when its time comes.
 import tasks
 import server/rules
-import ./state { database }
+import ./state { State, database }
 
 // Looking often, and not sleeping until the descent, copes with a clock that's set or a machine
 // that's suspended.
@@ -9,6 +9,8 @@ const glance = 250ms
 const retry_delay = 5s
 
 pub fn run(interval: Duration) {
+  claim before State.keep_time(_, _, given) { given == interval }
+
   loop {
     var pause = glance
     if database.state().needs_timekeeper(Clock.now(), interval) {
