@@ -65,6 +65,15 @@ test "a line that's too long ends the connection" {
   })
 }
 
+test "a player who stops partway through a line has two minutes" {
+  with_server(interval: "1h", () => {
+    found("ash")
+    expect write_bytes("ash", "sta", 115s).bytes() == ""
+    wait(10s)
+    expect receive("ash") == "Goodbye: you were silent for too long."
+  })
+}
+
 test "a shutdown doesn't wait for an idle player" {
   with_server(() => {
     found("ash")
@@ -159,6 +168,15 @@ test "a village's password opens no other village" {
     _ = send("elm", "found elm another-secret")
     expect send("elm", "login elm another-secret").starts_with("Welcome back to elm.")
     expect send("elm", "login ash another-secret") == "No: that name and password don't match."
+  })
+}
+
+test "a connection that signs in again gives orders only for the later village" {
+  with_server(() => {
+    for name in ["ash", "elm"] { found(name) }
+    _ = send("ash", each("login elm tumbling-barn", "found oak tumbling-barn"))
+    expect send("ash", "bank A1").starts_with("You banked A1")
+    expect status_after_login("ash").contains(" 8 labor")
   })
 }
 
@@ -362,6 +380,14 @@ test "after a day's downtime, the die rolls at once, and only once" {
     wait(2s)
     expect status_after_login("ash").contains("harvested 6 in all")
     expect send("ash again", "forecast").starts_with("Descent 2 ")
+  })
+}
+
+test "a clock that's set back delays the die by a minute at most, if the interval is shorter" {
+  with_server(() => {
+    connect("visitor")
+    move_clock(each(-10s, -59s, -61s, -24h))
+    expect write_bytes("visitor", "", 91s).bytes() == "* The ridge rumbles. Descent 1 begins!\n"
   })
 }
 

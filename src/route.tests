@@ -42,6 +42,12 @@ test "a bank turns the die to the lower side, or to the west in a tie, and is cr
   expect path(edit works, gate_f).contains(" F4 E4 ")
 }
 
+test "a bank on the plot where the die enters is crushed, and doesn't turn it" {
+  var works = works_of([("F1", :bank)])
+  expect path(edit works, gate_f).starts_with("F1 F2 ")
+  expect works.is_empty()
+}
+
 test "a die that's hemmed in breaks through the bank that it strikes" {
   var works = works_of([("E4", :bank), ("F5", :bank), ("G4", :bank)])
   expect path(edit works, gate_f).starts_with("F1 F2 F3 F4 F5 ")
