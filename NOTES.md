@@ -3,7 +3,10 @@
 ## Open questions
 - The brief names no winner and no end. The game runs for good, and ranks the villages by all that they've harvested.
 - The brief doesn't say which touch counts when the die crosses a field twice. The first does.
-- The brief doesn't say how a field changes hands. Only a deserted village's can be taken, so once active villages hold all the land, a newcomer has to wait. Nothing stops one person from running several villages.
+- The brief doesn't say how a field changes hands. Only a deserted village's can be taken, so once active villages hold all the land, a newcomer has to wait.
+- Nothing stops one person from running several villages. Each gets a free field, so at 60 foundings an hour, one address can hold all 156 in about two hours. In a week it can use up the 10,000 villages, for good, since none is removed. Should founding need an invitation, or should deserted villages be removed?
+- A bank on the plot where the die enters is crushed without turning it, though `rules` names no such exception. Should it move the entry, or be refused?
+- Anyone on a player's network can read their password, since a plain client has no TLS. Should there be a second port with it?
 
 ## What must always hold
 1. The die never cheats: its faces follow from the way that it rolled, and opposite sides add up to seven.
@@ -21,13 +24,15 @@
 - A descent is settled in an instant and then narrated, so an order given during the telling is for the next one. Typing a line, or more news, skips to the end.
 - Replies and news come in the order of events, so news may come between a request and its reply. The lookout always speaks of the next descent to be told.
 - After downtime, an overdue descent happens at once. Others that were missed aren't made up.
+- A clock that's set back delays a descent by up to one interval, or up to a minute if that's longer.
 - Works belong to nobody, and stand until they're crushed or leveled. A claimed plot keeps its work.
 - Logging in isn't an order, so it doesn't keep a village from being deserted.
 - `villages` shows the first 20 and your own. Ties go by name.
 - The maps mark a rival's field with its first letter, but use `V` for v, which is a chute.
 - A name is 1 to 16 letters. A password is the rest of the line, has at least 8 characters, and isn't one of the commonest or the village's own name. Case matters only in a password.
-- There's room for 10,000 villages, and one address may try to found 60 in an hour.
+- There's room for 10,000 villages, and one address may try to found 60 in an hour. Refused tries count.
+- After five wrong passwords for a village from one address, its logins from there are refused for a while, even with the right one. Hundreds from several addresses can do that to every address that hasn't lately logged in to it.
 - There's room for two connections for each MB of the server's memory limit (`STET_MEMORY`), if it has the file descriptors. Later ones are told that it's full.
- and hear the news, and is dropped after 30 silent minutes. A village may have several connections, and gets no news of its own orders.
-- The connection closes after a wrong login, a line of over 512 bytes, or an unknown command that comes before any valid one.
+- A visitor may look and hear the news, and is dropped after 30 silent minutes. A village may have several connections, and gets no news of its own orders.
+- The connection closes after a wrong login, a line of over 512 bytes, two silent minutes partway through a line, or an unknown command that comes before any valid one.
 - A client that falls more than 100 events behind misses the oldest.

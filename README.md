@@ -43,7 +43,7 @@ The die (src/die.stet, src/steering.stet and `is_descent` in src/mountain.stet):
 
 - Opposite sides add up to seven, and each face follows from the one before by a tip to a neighboring plot.
 - It enters at column F, and five columns further east each time. Whatever is built, it reaches the valley.
-- Each turn is the one that `rules` calls for, from slope, momentum and the works still standing. A chute sends it its way if it can make that tip and no bank is there. It lands on a bank only if it has nowhere else to go.
+- Each turn is the one that `rules` calls for, from slope, momentum and the works still standing. A chute sends it its way if it can make that tip and no bank is there. It lands on a bank only on the plot where it enters, or if it has nowhere else to go.
 - It crushes the works on the plots that it lands on or strikes, and no others.
 - Each field that it touches pays once in a descent, with the first face pressed into it.
 
@@ -52,7 +52,7 @@ Every change that the server saves, including any that's added later (`State.rul
 - Only a descent moves the die or its gate. So the path and faces in a forecast hold until the works change.
 - A descent never comes before it's due, and is just what the lookout would have forecast. Each village gains exactly what its fields yield.
 - Grain and score come only from a descent. So does labor, apart from a new village's first 8, and each descent brings it back to 8.
-- A village that's still playing never loses a field. No village is removed, or has its password changed.
+- A village that's still playing never loses a field, and no change brings its desertion forward. No village is removed, or has its password changed.
 
 What players and the timekeeper ask for (src/plan.stet and src/state.stet):
 
@@ -60,25 +60,29 @@ What players and the timekeeper ask for (src/plan.stet and src/state.stet):
 - The village pays that total, and nobody else pays. It then counts as playing for 1,000 descents.
 - An order never changes what stands on the field of a rival who's still playing.
 - The saved game accepts any free name, up to 10,000 villages. Founding a village changes no other, and doesn't touch the mountain.
-- When the timekeeper makes its change and a descent is due, the die rolls once, and the next is set an interval later. Orders and foundings don't move that time.
+- When the timekeeper makes its change and a descent is due, the die rolls once, and the next is set an interval later. Orders and foundings don't move that time, and a connection saves nothing else.
 
 Signing in (src/talk.stet, src/sign_in.stet and src/main.stet):
 
 - A connection gives orders only for a village that it has founded or logged in to, and a login succeeds only if the library's password check does.
-- Only that check asks a village for its password's hash, which is private to src/village.stet.
+- A founding is saved only if the library's rate limit allowed it, and with the library's hash of the password that was given.
+- Only a login's check asks a village for its password's hash, which is private to src/village.stet.
 
 ### Where the proofs stop
 
 - They assume that the library's store works, and that the saved game began as a new one.
 - They cover calls that return. Only the die's route is proved never to panic. A change that panics saves nothing.
+- A new kind of change could still take a village's grain or labor, alter the works, or move the time of the next descent, and keep `State.rules`. That's ruled out only for today's three: orders, foundings and the timekeeper's.
 - The claims share the grid and its heights with the code.
-- They begin once a line is parsed, and end before a reply is put into words.
+- They begin once a line is parsed, and end before a reply is put into words. Of the news, they say only that a backlog is taken up to one descent at a time.
 
 ## What's only tested
 
 - Parsing, and what the maps, receipts, status, ranking and news say. Generated games on the server hold the status and the news to the receipts and the forecast's map.
+- That replies and news come in the order of events, and that the lookout's last word before a descent is what it pays.
 - That a password opens its own village and no other, and that nothing a rival is sent depends on it. How long a reply takes isn't compared.
 - The limits on passwords, lines, foundings and silence.
+- That a full server has the memory for everyone that it let in (test/full_house.sh).
 - That the timekeeper comes on time, also after downtime.
 - That refused orders and `try` change nothing, which relies on a draft's being dropped.
 - That players who act at once can't get the same name, field or labor, and that an order which races the die counts for just one descent.

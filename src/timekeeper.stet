@@ -1,7 +1,7 @@
 // Lets the die go when its time comes.
 import tasks
 import server/rules
-import ./state { State, database }
+import ./state { database, State }
 
 // Looking often, and not sleeping until the descent, copes with a clock that's set or a machine
 // that's suspended.
