@@ -1,18 +1,13 @@
 # Notes
 
 ## Open questions
-- The brief names no winner and no end. The game runs for good, and ranks the villages by all that they've harvested.
-- The brief doesn't say which touch counts when the die crosses a field twice. The first does.
-- The brief doesn't say how a field changes hands. Only a deserted village's can be taken, so once active villages hold all the land, a newcomer has to wait.
-- Nothing stops one person from running several villages. Each gets a free field, so at 60 foundings an hour, one address can hold all 156 in about two hours. In a week it can use up the 10,000 villages, for good, since none is removed. Should founding need an invitation, or should deserted villages be removed?
-- A bank on the plot where the die enters is crushed without turning it, though `rules` names no such exception. Should it move the entry, or be refused?
-- Anyone on a player's network can read their password, since a plain client has no TLS. Should there be a second port with it?
+None.
 
 ## What must always hold
 1. The die never cheats: its faces follow from the way that it rolled, and opposite sides add up to seven.
 2. Only slope, momentum and barriers steer the die, and it always comes to rest.
 3. What the lookout forecasts is what happens, unless someone changes the ground.
-4. Each of my fields that the die touches pays me the face pressed into it, once per descent, even if the server crashes.
+4. Each of my fields that the die touches pays me the first face pressed into it, once per descent, even if the server crashes.
 5. The die crushes the works that it meets, and no others.
 6. Nobody else can spend my labor or grain, build on my fields, or take them while I'm playing.
 7. An order is carried out whole at its price, or it's refused and costs nothing.
@@ -20,6 +15,10 @@
 
 ## Other rules
 - The game's `rules` and `help` (src/manual.stet) give the die's motion, the prices, and when a village is deserted.
+- The game has no winner and no end. It ranks the villages by all that they've harvested.
+- Only a deserted village's fields can be taken, so once active villages hold all the land, a newcomer has to wait.
+- Founding needs no invitation, and no village is removed.
+- There's no TLS port, so `help` and README.md warn that passwords travel unencrypted.
 - Every game has the same mountain, of 13 columns and 16 rows. The die first starts above column F, and five columns further east each time, wrapping around.
 - A descent is settled in an instant and then narrated, so an order given during the telling is for the next one. Typing a line, or more news, skips to the end.
 - Replies and news come in the order of events, so news may come between a request and its reply. The lookout always speaks of the next descent to be told.
