@@ -250,6 +250,34 @@ test "one address can't found villages without end" {
   })
 }
 
+// ## The day's allowance of foundings
+
+const days_refusal = "No: your address has founded all the villages that it may in a day."
+
+fn found_on(client: Str, names: [Str]) {
+  for name in names {
+    expect send(client, "found {name} tumbling-barn").starts_with("You founded {name}.")
+  }
+}
+
+test "an address may found five villages in a day, and can still play after that" {
+  with_server(interval: "100h", () => {
+    connect("player")
+    found_on("player", ["ash", "birch", "cedar", "dale", "elm"])
+    expect send("player", "found fir tumbling-barn") == days_refusal
+    expect send("player", "found ash short") == days_refusal
+    expect send("player", "claim H9").starts_with("You claimed H9, for free.")
+    ranking = send("player", "villages").lines()
+    expect ranking.size == 5 and ranking.has("5. elm: 0 harvested, 1 field")
+    expect send("player", "login ash tumbling-barn").starts_with("Welcome back to ash.")
+
+    wait(23h)
+    expect send("player", "found fir tumbling-barn") == days_refusal
+    wait(2h)
+    found_on("player", ["fir"])
+  })
+}
+
 // ## Fields
 
 test "a visitor may look, but not give orders" {
