@@ -2,7 +2,8 @@
 import random
 import tasks
 import server/scenarios {
-  checkpoint, close, move_clock, power_loss, send_sigterm, set_disk_fault, start, wait, write_bytes,
+  checkpoint, close, host, main_host, move_clock, power_loss, send_sigterm, set_disk_fault, start,
+  wait, write_bytes,
 }
 
 with scenarios
@@ -26,6 +27,26 @@ fn send(client: Str, line: Str) -> Text {
 fn found(name: Str) {
   connect(name)
   expect send(name, "found {name} tumbling-barn").starts_with("You founded {name}.")
+}
+
+// For clients on other simulated machines, each of which has an address of its own.
+fn with_open_server(scenario: fn()) {
+  scenarios.run(main, settings: ["--listen", "0.0.0.0:8090", "--every", "1000h"], scenario)
+}
+
+// Sends a line on a new connection from that machine, and returns the first line of its reply.
+fn send_from(machine: Str, line: Str) -> Text {
+  server = net.any_host(main_host().address())
+  host(machine).run_function(() => {
+    socket = net.connect(server, 8090)
+    var connection = listener.wrap_outgoing(socket.id(), 1m)
+    while not connection.read_line(200).is_empty() {}
+    connection.send("{line}\n")
+    loop {
+      reply = connection.read_line(200).utf8_lossy()
+      if not reply.is_empty() and not reply.starts_with("* ") { return reply }
+    }
+  })
 }
 
 // ## Connections
@@ -275,6 +296,37 @@ test "an address may found five villages in a day, and can still play after that
     expect send("player", "found fir tumbling-barn") == days_refusal
     wait(2h)
     found_on("player", ["fir"])
+  })
+}
+
+// Asks for these names all at once, among some requests that have to be refused. Returns how many
+// villages were founded.
+fn found_at_once(machine: Str, names: [Text], seed: u32) -> Int {
+  var lines = names.map(name => "found {name} tumbling-barn"), rng = random.new(seed)
+  lines.append(["found ash tumbling-barn", "found birch short", "found stonewick stonewick"])
+  rng.shuffle(edit lines)
+  replies = tasks.map(lines, line => send_from(machine, line))
+  expect replies.all(reply => reply.starts_with("You founded ") or reply.starts_with("No: "))
+  replies.count(reply => reply.starts_with("You founded "))
+}
+
+test "however its requests come, each address gets just five villages in any 24 hours" (seed: u32) {
+  set_time_limit(120s)
+  with_open_server(() => {
+    found("ash")
+    var rng = random.new(seed), hour = 0, founded = List<(Text, Int)>()
+    for round in "abcdef".chars {
+      machine = ["home", "school"][rng.below(2)]
+      names = "abcdef"[..1 + rng.below(6)].char_list().map(letter => "{round}{letter}")
+      left = 5 - founded.count(((from, at)) => from == machine and hour - at < 24)
+      count = found_at_once(machine, names, seed)
+      expect count == min(names.size, left)
+      founded.grow_by(count, (machine, hour))
+
+      hours = [0, 1, 11, 12, 23][rng.below(5)]
+      wait(1h * hours + 1s, jumps: 1)
+      hour += hours
+    }
   })
 }
 
