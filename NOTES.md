@@ -12,6 +12,7 @@ None.
 6. Nobody else can spend my labor or grain, build on my fields, or take them while I'm playing.
 7. An order is carried out whole at its price, or it's refused and costs nothing.
 8. Only my password opens my village, and nothing that another player is sent gives it away.
+9. While the server runs, no address founds more than its allowance in any 24 hours, however many connections ask at once.
 
 ## Other rules
 - The game's `rules` and `help` (src/manual.stet) give the die's motion, the prices, and when a village is deserted.
@@ -29,7 +30,8 @@ None.
 - `villages` shows the first 20 and your own. Ties go by name.
 - The maps mark a rival's field with its first letter, but use `V` for v, which is a chute.
 - A name is 1 to 16 letters. A password is the rest of the line, has at least 8 characters, and isn't one of the commonest or the village's own name. Case matters only in a password.
-- There's room for 10,000 villages, and one address may try to found 60 in an hour. Refused tries count.
+- There's room for 10,000 villages, and one address may try to found 60 in an hour. Refused tries count. That limit is checked first, then the day's allowance, and then the password and the name. A restart resets both counts.
+- A founding that ends in `Error:` counts toward the day's allowance only if it may have been saved.
 - After five wrong passwords for a village from one address, its logins from there are refused for a while, even with the right one. Hundreds from several addresses can do that to every address that hasn't lately logged in to it.
 - There's room for two connections for each MB of the server's memory limit (`STET_MEMORY`), if it has the file descriptors. Later ones are told that it's full.
 - A visitor may look and hear the news, and is dropped after 30 silent minutes. A village may have several connections, and gets no news of its own orders.

@@ -9,6 +9,10 @@ A territory game on a TCP server. Every three minutes, a die the size of a barn 
 
 `--every 30s` changes the time between descents. The game is saved in `data`, or in the folder that `--data` names. Passwords are stored as hashes, but travel unencrypted.
 
+One address may found 5 villages in any 24 hours, and a refused founding doesn't count. `--foundings 30` changes that number, as for a classroom, and takes 1 to 1,000. Whatever it is, an address gets 60 tries in an hour.
+
+An address isn't a person. The limit can't stop someone who has several addresses, or who comes back each day, from taking a free field with each new village, and a restart resets the counts. People who share an address share its allowance, as they do behind one router or proxy, or in one IPv6 /48.
+
 ## Playing
 
 Connect with any line-by-line client, such as `nc 127.0.0.1 7777`. Before a new game's first descent, try this:

@@ -1,4 +1,4 @@
-// mountain-die --listen HOST:PORT [--data DIR] [--every DURATION]
+// mountain-die --listen HOST:PORT [--data DIR] [--every DURATION] [--foundings N]
 //
 // The server of The Mountain Die. README.md has the rules and the commands.
 import cli
@@ -26,9 +26,10 @@ claim never uses State.found except [sign_in.found]
 type Interval = Duration where it >= 1s, "has to be at least 1s"
 
 data Options is cli.Cli {
-  listen: net.Address,   // where players connect
-  data: cli.File?,       // the folder that holds the game (data by default)
-  every: Interval = 3m,  // the time between descents
+  listen: net.Address,               // where players connect
+  data: cli.File?,                   // the folder that holds the game (data by default)
+  every: Interval = 3m,              // the time between descents
+  foundings: sign_in.Allowance = 5,  // the villages that one address may found in 24 hours
 }
 
 fn serve(options: Options) {
@@ -38,7 +39,7 @@ fn serve(options: Options) {
     address.port,
     talk.options,
     port => Console.line("listening on {address.line_with_port(port)}"),
-    connection => talk.handle_connection(edit connection),
+    connection => talk.handle_connection(edit connection, options.foundings),
     talk.send_goodbye,
     background: () => timekeeper.run(options.every),
   )

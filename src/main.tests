@@ -2,8 +2,8 @@
 import random
 import tasks
 import server/scenarios {
-  checkpoint, close, host, main_host, move_clock, power_loss, send_sigterm, set_disk_fault, start,
-  wait, write_bytes,
+  checkpoint, close, host, main_host, move_clock, power_loss, run_command, send_sigterm,
+  set_disk_fault, start, wait, write_bytes,
 }
 
 with scenarios
@@ -275,6 +275,10 @@ test "one address can't found villages without end" {
 
 const days_refusal = "No: your address has founded all the villages that it may in a day."
 
+fn with_allowance(allowance: Str, scenario: fn()) {
+  scenarios.run(main, settings: ["--listen", "127.0.0.1:8090", "--foundings", allowance], scenario)
+}
+
 fn found_on(client: Str, names: [Str]) {
   for name in names {
     expect send(client, "found {name} tumbling-barn").starts_with("You founded {name}.")
@@ -296,6 +300,87 @@ test "an address may found five villages in a day, and can still play after that
     expect send("player", "found fir tumbling-barn") == days_refusal
     wait(2h)
     found_on("player", ["fir"])
+  })
+}
+
+test "a refused founding doesn't count" {
+  with_server(() => {
+    found("ash")
+    expect send("ash", "found ash tumbling-barn") == "No: a village already has that name."
+    expect send("ash", "found birch short").starts_with("No: the password is too short.")
+    expect send("ash", "found stonewick stonewick").starts_with("No: the password can't be your")
+    found_on("ash", ["birch", "cedar", "dale", "elm"])
+    expect send("ash", "found fir tumbling-barn") == days_refusal
+  })
+}
+
+test "when ten ask at once for an allowance of two, two get a village" {
+  with_allowance("2", () => {
+    names = "abcdefghij".char_list().map(letter => "{letter}")
+    for name in names { connect(name) }
+    replies =
+      simulate(only: [], () => tasks.map(names, name => send(name, "found {name} tumbling-barn")))
+    expect replies.count(reply => reply.starts_with("You founded ")) == 2
+    expect replies.count(reply => reply == days_refusal) == 8
+    expect send("a", "villages").lines().size == 2
+  })
+}
+
+test "the server doesn't start with an allowance outside 1 to 1,000" {
+  scenarios.run(main, autostart: false, () => {
+    ended = run_command("--listen 127.0.0.1:8090 --foundings {each("0", "1001", "-1", "many")}")
+    expect ended.exit_code == 2 and ended.stderr.contains("--foundings") and ended.stdout == ""
+  })
+}
+
+test "the hour's limit on tries comes before the day's, and counts the day's refusals" {
+  with_allowance("1", () => {
+    found("ash")
+    for _ in 0..59 {
+      expect send("ash", "found elm tumbling-barn") == days_refusal
+    }
+
+    expect send("ash", "found elm tumbling-barn")
+      == "No: too many of those have come from your address. Wait a little."
+  })
+}
+
+test "setting the clock doesn't restore an allowance" {
+  with_allowance("1", () => {
+    found("ash")
+    move_clock(each(-25h, 25h))
+    expect send("ash", "found elm tumbling-barn") == days_refusal
+  })
+}
+
+test "a founding counts even if its player hangs up before it's saved" {
+  with_allowance("1", () => {
+    for client in ["ash", "elm"] { connect(client) }
+    set_disk_fault(:slow(1s))
+    expect write_bytes("ash", "found ash tumbling-barn\n", 1ms).bytes() == ""
+    close("ash")
+    wait(5s)
+    expect send("elm", "found elm tumbling-barn") == days_refusal
+    expect send("elm", "villages") == "1. ash: 0 harvested, 0 fields"
+  })
+}
+
+test "a founding that ends in an error counts just if it may have been saved" {
+  (fault, apology, next_reply) = each(
+    (scenarios.DiskFault.full, "Error: the server can't do that now.", "You founded elm."),
+    (
+      scenarios.DiskFault.error,
+      "Error: the server can't tell whether that was saved.",
+      days_refusal,
+    ),
+  )
+  with_allowance("1", () => {
+    connect("player")
+    set_disk_fault(fault)
+    expect send("player", "found ash tumbling-barn").starts_with(apology)
+    set_disk_fault(:ok)
+    wait(10s)
+    expect send("player", "found elm tumbling-barn").starts_with(next_reply)
   })
 }
 

@@ -9,6 +9,7 @@ pub type Refusal =
   | bad_password(Text)
   | name_taken
   | too_many_villages
+  | allowance_used
   | wrong_login
   | too_fast
   | not_signed_in
@@ -29,6 +30,7 @@ pub fn Refusal.explanation(self) -> Text {
     :bad_password(reason) => "{reason}."
     :name_taken => "a village already has that name."
     :too_many_villages => "the mountain has no room for another village."
+    :allowance_used => "your address has founded all the villages that it may in a day."
     :wrong_login => "that name and password don't match."
     :too_fast => "too many of those have come from your address. Wait a little."
     :not_signed_in => "you need a village first: found NAME PASSWORD, or login NAME PASSWORD"

@@ -1,39 +1,76 @@
 // Gives a village a password, and checks it when its player comes back.
+import error
 import net
 import server/account
 import server/credentials
 import server/rate
 import server/rules
 import server/saved_state
+import server/slots
 import ./refusal { Refusal }
 import ./state { database, State }
 import ./village { Name }
 
 // This lets in a classroom that shares one address.
-const foundings = rate.Rate { name: "foundings", n: 60, per: 1h }
+const tries = rate.Rate { name: "tries at founding", n: 60, per: 1h }
 
-// `source` stands for the client's address.
-pub fn found(source: u64, name: Name, password: Str) {
+// How many villages one address may found in any 24 hours.
+pub type Allowance = Int where 1 <= it <= 1_000, "has to be from 1 to 1000"
+
+fn daily(allowance: Allowance) -> rate.Rate {
+  rate.Rate { name: "foundings", n: allowance, per: 24h }
+}
+
+// Counts a founding once its save has ended, even if its task was stopped partway through.
+unique type Charge { address: Text, allowance: Allowance }
+  cleanup count_founding(address, allowance)
+
+fn count_founding(address: Str, allowance: Allowance) {
+  _ = rate.spend(daily(allowance), address, 1)
+}
+
+// `address` stands for the client's address.
+pub fn found(address: Str, allowance: Allowance, name: Name, password: Str) {
   claim if succeeds { saved_state.Database.change returned _ }
 
-  // What's saved is that name and the library's hash of that password, within the address's limit.
+  // What's saved is that name and the library's hash of that password, within the address's limits.
   claim before State.found(_, founded, saved) {
     founded == name
       and account.check_and_hash(plaintext: password) returned saved
-      and rate.spend returned true
+      and rate.spend(tries, address, 1) returned true
+      and any rate.remaining(limit, key) returned left {
+        limit.n == allowance and limit.per == 24h and key == address and left.n > 0
+      }
   }
 
-  if not rate.spend(foundings, "{source}", 1) { fail Refusal.too_fast }
+  // It's counted once it has been saved.
+  claim after saved_state.Database.change returned _ { count_founding(address, allowance) called }
+
+  if not rate.spend(tries, address, 1) { fail Refusal.too_fast }
+
+  // An address founds one village at a time, so each is counted before the next is checked.
+  slots.run_when_free("founding from {address}", () => 1, forever, () => {
+    if rate.remaining(daily(allowance), address).n < 1 { fail Refusal.allowance_used }
+    hash = hash_password(name, password)
+
+    charge = Charge { address, allowance }
+    database.change(rules.no_caller(), (state, _) => state.found(name, hash)) catch e {
+      may_be_saved = e is error.Error(failure) and not failure.had_no_effect()
+      if not may_be_saved { charge.cancel_cleanup() }
+      fail e
+    }
+  }) else fail error.unavailable("the founding was canceled")
+}
+
+fn hash_password(name: Name, password: Str) -> Text {
   if password.equals_no_case_ascii(name) {
     fail Refusal.bad_password("the password can't be your village's name, which everyone sees")
   }
 
-  hash = account.check_and_hash(password, account.PasswordRules {}) catch e {
+  account.check_and_hash(password, account.PasswordRules {}) catch e {
     if e.status == 400 { fail Refusal.bad_password(e.public_message()) }
     fail e
   }
-
-  database.change(rules.no_caller(), (state, _) => state.found(name, hash))
 }
 
 pub fn log_in(socket: net.Conn, name: Name, password: Str) {

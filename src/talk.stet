@@ -36,6 +36,7 @@ const greeting = """
   """
 
 type Session {
+  allowance: sign_in.Allowance,
   events_seen: Size,
   village: Name? = none,  // This is none until the player has signed in.
   has_sent_command: Bool = false,
@@ -48,7 +49,7 @@ data Reply { text: Text, event_count: Size }
 // For a text that shows the game as it is now.
 fn Reply.new(text: Str) -> Reply { Reply { text, event_count: database.state().event_count } }
 
-pub fn handle_connection(edit connection: listener.Connection) {
+pub fn handle_connection(edit connection: listener.Connection, allowance: sign_in.Allowance) {
   // A connection gives orders only for a village that it has founded or logged in to.
   claim before State.give_orders(_, name, _) {
     sign_in.found(name: name) returned _ or sign_in.log_in(name: name) returned _
@@ -57,7 +58,7 @@ pub fn handle_connection(edit connection: listener.Connection) {
   // It saves only orders and foundings, so nothing else that it does can touch a rival.
   claim never uses saved_state.Database.change except [save_orders, sign_in.found]
 
-  var session = Session { events_seen: database.state().event_count }
+  var session = Session { allowance, events_seen: database.state().event_count }
   connection.send("{greeting}\n\n")
   while not session.is_over {
     more_news = session.send_news(edit connection)
@@ -141,7 +142,7 @@ fn Session.respond(edit self, connection: listener.Connection, line: [u8]) -> Re
 fn Session.carry_out(edit self, connection: listener.Connection, request: Request) -> Reply {
   text: Text = match request {
     :found(name, password) => {
-      sign_in.found(connection.source(), name, password)
+      sign_in.found("{connection.source()}", @allowance, name, password)
       @village = name
       "You founded {name}.\n{@status()}"
     }

@@ -34,7 +34,7 @@ fill_server() {
   done
 }
 
-start_server 1h
+start_server 1h --foundings 1000
 connect
 dig_long_route
 kill -TERM "$server"

@@ -7,9 +7,9 @@ fail() {
   exit 1
 }
 
-# Starts the server, with $1 between descents.
+# Starts the server, with $1 between descents, and any other options that follow.
 start_server() {
-  exec {output}< <(exec "$PROGRAM" --listen "127.0.0.1:$PORT" --every "$1")
+  exec {output}< <(exec "$PROGRAM" --listen "127.0.0.1:$PORT" --every "$@")
   server=$!
   await "$output" "listening on"
 }
