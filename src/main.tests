@@ -458,6 +458,21 @@ test "orders that are refused partway change nothing" {
   })
 }
 
+test "a bank where the die enters is refused and costs nothing, but a chute there is allowed" {
+  with_server(() => {
+    found("ash")
+    bare_map = send("ash", "map")
+    refusal = "No: the die enters on F1, so a bank there can't turn it."
+    for line in ["bank F1", "try bank F1", "dig G5 east, bank F1"] {
+      expect send("ash", line) == refusal
+    }
+
+    expect send("ash", "status").contains(" 8 labor") and send("ash", "map") == bare_map
+    expect send("ash", "dig F1 east").starts_with("You dug F1 east, for 2 labor.")
+    expect send("ash", "bank F1") == refusal
+  })
+}
+
 test "two connections can't spend the same labor" {
   with_server(() => {
     found("ash")
