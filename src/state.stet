@@ -91,6 +91,11 @@ pub fn State.give_orders(edit self, name: Name, orders: [Order]) -> Cost {
   claim succeeds == (are_allowed(old self, name, orders) and whole_plan.is_affordable(old self))
   claim if succeeds { whole_plan.was_carried_out(@mountain, result) }
 
+  // It never pays for a bank on the first plot that the die will land on.
+  claim if succeeds and (old @mountain).forecast().landings.first() is some(entry) {
+    not orders.has(:build(entry.tip.onto, :bank))
+  }
+
   // The village pays just what it's told, and nobody else pays.
   claim if succeeds {
     has_paid((old self).village(name), @village(name), result, @mountain.descents)
