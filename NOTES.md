@@ -13,6 +13,7 @@ None.
 7. An order is carried out whole at its price, or it's refused and costs nothing.
 8. Only my password opens my village, and nothing that another player is sent gives it away.
 9. While the server runs, no address founds more than its allowance in any 24 hours, however many connections ask at once.
+10. I'm never charged for a bank on the plot where the next descent enters.
 
 ## Other rules
 - The game's `rules` and `help` (src/manual.stet) give the die's motion, the prices, and when a village is deserted.

@@ -62,6 +62,7 @@ What players and the timekeeper ask for (src/plan.stet and src/state.stet):
 
 - Orders are accepted just when each is allowed and the village can pay for them all. Each is then carried out at its listed price, and no other plot changes.
 - The village pays that total, and nobody else pays. It then counts as playing for 1,000 descents.
+- No village pays for a bank on the plot where the next descent enters.
 - An order never changes what stands on the field of a rival who's still playing.
 - The saved game accepts any free name, up to 10,000 villages. Founding a village changes no other, and doesn't touch the mountain.
 - When the timekeeper makes its change and a descent is due, the die rolls once, and the next is set an interval later. Orders and foundings don't move that time, and a connection saves nothing else.

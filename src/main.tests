@@ -473,6 +473,33 @@ test "a bank where the die enters is refused and costs nothing, but a chute ther
   })
 }
 
+test "a bank that was raised before its plot became the entry is crushed without turning the die" {
+  with_server(() => {
+    found("ash")
+    expect send("ash", "rules").contains("there is crushed without turning it.")
+    expect send("ash", "bank K1").starts_with("You banked K1, for 1 labor.")
+    wait(31s)
+    expect send("ash", "bank K1") == "No: the die enters on K1, so a bank there can't turn it."
+    expect send("ash", "bank F1").starts_with("You banked F1, for 1 labor.")
+    wait(40s)
+    expect receive("ash").starts_with("""
+      * The ridge rumbles. Descent 2 begins!
+      *   south to K1  [6]  It crushes the works there.
+      *   south to K2  [3]
+      *   east  to L2  [5]
+      """)
+  })
+}
+
+test "a bank where the die enters can be leveled" {
+  with_server(() => {
+    found("ash")
+    _ = send("ash", "bank K1")
+    wait(31s)
+    expect send("ash", "level K1").starts_with("You leveled K1, for 2 labor.")
+  })
+}
+
 test "two connections can't spend the same labor" {
   with_server(() => {
     found("ash")

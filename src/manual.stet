@@ -41,6 +41,9 @@ pub const rules = """
   way is smashed, and turns it to the best plot with no bank. If there's none,
   the die goes through. It crushes whatever it lands on.
 
+  WHERE THE DIE ENTERS next, you can't raise a bank. A bank that already stands
+  there is crushed without turning it.
+
   LABOR returns to {labor_per_descent} after each descent. Build or level anywhere but on another
   village's field. The forecast holds until someone does.
 

@@ -58,6 +58,7 @@ pub fn Mountain.grant_field(edit self, name: Name, plot: Plot) {
 
 pub fn Mountain.build(edit self, name: Name, plot: Plot, work: Work) {
   @check_may_work(name, plot)
+  if work is :bank and plot == Plot { column: @gate(), row: 0 } { fail Refusal.bank_at_entry(plot) }
   if @works.has(plot) { fail Refusal.already_built(plot) }
   @works[plot] = work
 }

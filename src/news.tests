@@ -4,7 +4,7 @@ test "a client that's far behind hears the last 100 events in order, with the lo
   var state = two_villages(), expected = List<Text>()
   _ = state.give_orders("ash", orders_in("claim F8"))
   for number in 1..=60 {
-    order = if state.mountain.works.is_empty() { "bank A1" } else { "level A1" }
+    order = if state.mountain.works.is_empty() { "bank A2" } else { "level A2" }
     _ = state.give_orders("elm", orders_in(order))
     grain = state.village("ash").grain
     let_die_roll(edit state)

@@ -11,6 +11,7 @@ import ./village { Name }
 // The mountain as a village's orders would leave it, and the bill for them.
 pub spec data Plan {
   name: Name,
+  entry: Plot,  // This is where the next descent enters.
   fields: SpecMap<Plot, Name>,
   works: SpecMap<Plot, Work>,
   fields_held: Int,
@@ -19,7 +20,7 @@ pub spec data Plan {
 }
 
 pub spec fn plan_for(mountain: Mountain, name: Name, orders: [Order]) -> Plan {
-  claim result.name == name
+  claim result.name == name and result.entry == empty_plan(mountain, name).entry
 
   last = orders.last() else return empty_plan(mountain, name)
   plan_for(mountain, name, orders[..orders.size - 1]).followed_by(last)
@@ -28,6 +29,7 @@ pub spec fn plan_for(mountain: Mountain, name: Name, orders: [Order]) -> Plan {
 pub spec fn empty_plan(mountain: Mountain, name: Name) -> Plan {
   Plan {
     name,
+    entry: Plot { column: (5 + 5 * mountain.descents) % 13, row: 0 },
     fields: SpecMap.of(mountain.fields),
     works: SpecMap.of(mountain.works),
     fields_held: mountain.field_count(name),
@@ -67,7 +69,8 @@ pub spec fn Plan.allows(self, order: Order, state: State) -> Bool {
   match order {
     :claim(plot) => plot.row >= 4
       and if @fields.get(plot) is some(owner) { owner != @name and not state.is_playing(owner) }
-    :build(plot, _) => @may_work(plot) and not @works.has(plot)
+    :build(plot, work) =>
+      @may_work(plot) and not @works.has(plot) and not (work is :bank and plot == @entry)
     :level(plot) => @may_work(plot) and @works.has(plot)
   }
 }

@@ -19,6 +19,7 @@ pub type Refusal =
   | held(plot: Plot, owner: Name)
   | short_of_grain(missing: Int)
   | short_of_labor(missing: Int)
+  | bank_at_entry(Plot)
   | already_built(Plot)
   | nothing_built(Plot)
 
@@ -41,6 +42,7 @@ pub fn Refusal.explanation(self) -> Text {
     :short_of_grain(missing) => "that takes {missing} more grain than you have."
     :short_of_labor(missing) =>
       "that takes {missing} more labor than you have. It returns after the descent."
+    :bank_at_entry(plot) => "the die enters on {plot.label()}, so a bank there can't turn it."
     :already_built(plot) => "something is already built on {plot.label()}. Level it first."
     :nothing_built(plot) => "there's nothing to level on {plot.label()}."
   }

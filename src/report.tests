@@ -43,7 +43,7 @@ test "the ranking goes by all that was harvested, and not by what's left" {
 test "the ranking says which villages are deserted" {
   var state = two_villages()
   for _ in 0..1_000 { let_die_roll(edit state) }
-  _ = state.give_orders("elm", orders_in("bank A1"))
+  _ = state.give_orders("elm", orders_in("bank A2"))
   expect ranking(state, none)
     == "1. ash: 0 harvested, 0 fields, deserted\n2. elm: 0 harvested, 0 fields"
 }

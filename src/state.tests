@@ -43,7 +43,7 @@ test "a field can be taken after 1,000 descents without an order, unless its vil
   _ = state.descend()
   expect chart.relief(state, "elm").contains(" 5 | 50? ")
   if each(true, false) {
-    _ = state.order("ash", "bank A1")
+    _ = state.order("ash", "bank A2")
     expect state.order("elm", "claim A5") fails :held(_, "ash")
   } else {
     _ = state.order("elm", "claim A5")
