@@ -182,6 +182,22 @@ test "a wrong name or password ends the connection" {
   })
 }
 
+const locked_login = "No: there have been too many tries at logging in. Wait a little."
+
+test "after five wrong passwords, even the right one has to wait a little" {
+  with_server(() => {
+    found("ash")
+    for guess in 0..5 {
+      connect("thief {guess}")
+      expect send("thief {guess}", "login ash wild-guess-{guess}").ends_with("don't match.")
+    }
+
+    expect status_after_login("ash") == locked_login
+    wait(2s)
+    expect send("ash again", "login ash tumbling-barn").starts_with("Welcome back to ash.")
+  })
+}
+
 test "a village's password opens no other village" {
   with_server(() => {
     found("ash")
