@@ -198,6 +198,19 @@ test "after five wrong passwords, even the right one has to wait a little" {
   })
 }
 
+test "whoever's guesses lock a login, the refusal blames nobody" {
+  set_time_limit(120s)
+  (thieves, player) = each((60, "home"), (1, "thief0"))
+  with_open_server(() => {
+    found("ash")
+    for guess in 0..5 * thieves {
+      _ = send_from("thief{guess / 5}", "login ash wild-guess-{guess}")
+    }
+
+    expect send_from(player, "login ash tumbling-barn") == locked_login
+  })
+}
+
 test "a village's password opens no other village" {
   with_server(() => {
     found("ash")
