@@ -33,7 +33,7 @@ None.
 - A name is 1 to 16 letters. A password is the rest of the line, has at least 8 characters, and isn't one of the commonest or the village's own name. Case matters only in a password.
 - There's room for 10,000 villages, and one address may try to found 60 in an hour. Refused tries count. That limit is checked first, then the day's allowance, and then the password and the name. A restart resets both counts.
 - A founding that ends in `Error:` counts toward the day's allowance only if it may have been saved.
-- After five wrong passwords for a village from one address, its logins from there are refused for a while, even with the right one. Hundreds from several addresses can do that to every address that hasn't lately logged in to it.
+- After five wrong passwords for a village from one address, its logins from there are refused for a while, even with the right one. Hundreds from several addresses can do that to every address that hasn't lately logged in to it. A login gets the same refusal if the server is too busy to check its password.
 - There's room for two connections for each MB of the server's memory limit (`STET_MEMORY`), if it has the file descriptors. Later ones are told that it's full.
 - A visitor may look and hear the news, and is dropped after 30 silent minutes. A village may have several connections, and gets no news of its own orders.
 - The connection closes after a wrong login, a line of over 512 bytes, two silent minutes partway through a line, or an unknown command that comes before any valid one.

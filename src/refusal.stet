@@ -10,8 +10,9 @@ pub type Refusal =
   | name_taken
   | too_many_villages
   | allowance_used
+  | founding_too_fast
   | wrong_login
-  | too_fast
+  | login_locked
   | not_signed_in
   | bad_plot
   | bad_direction
@@ -32,8 +33,9 @@ pub fn Refusal.explanation(self) -> Text {
     :name_taken => "a village already has that name."
     :too_many_villages => "the mountain has no room for another village."
     :allowance_used => "your address has founded all the villages that it may in a day."
+    :founding_too_fast => "too many of those have come from your address. Wait a little."
     :wrong_login => "that name and password don't match."
-    :too_fast => "too many of those have come from your address. Wait a little."
+    :login_locked => "there have been too many tries at logging in. Wait a little."
     :not_signed_in => "you need a village first: found NAME PASSWORD, or login NAME PASSWORD"
     :bad_plot => "a plot is a column and a row, from A1 to M16."
     :bad_direction => "a direction is north, south, east or west. South is downhill."

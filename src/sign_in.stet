@@ -46,7 +46,7 @@ pub fn found(address: Str, allowance: Allowance, name: Name, password: Str) {
   // It's counted once it has been saved.
   claim after saved_state.Database.change returned _ { count_founding(address, allowance) called }
 
-  if not rate.spend(tries, address, 1) { fail Refusal.too_fast }
+  if not rate.spend(tries, address, 1) { fail Refusal.founding_too_fast }
 
   // An address founds one village at a time, so each is counted before the next is checked.
   slots.run_when_free("founding from {address}", () => 1, forever, () => {
@@ -84,7 +84,7 @@ pub fn log_in(socket: net.Conn, name: Name, password: Str) {
   match account.authenticate_conn(socket, given, claimed => find_account(claimed)) {
     :known(_) => {}
     :unknown | :bad | :expired | :bad_with_reason(_) => fail Refusal.wrong_login
-    :down => fail Refusal.too_fast
+    :down => fail Refusal.login_locked
     :failed(failure) => fail failure
   }
 }
