@@ -563,6 +563,28 @@ test "whatever fails, orders are built and paid for together, and confirmed ones
   })
 }
 
+test "while nobody gives an order, the works, the labor and the next descent stay as they are" {
+  with_server(interval: "1h", () => {
+    names = ["ash", "birch", "cedar", "dale", "elm"]
+    started = checkpoint().at
+    for name in names {
+      found(name)
+      banks = List.filled_by(8, row => "bank {name[..1]}{row + 1}")
+      expect send(name, banks.join(", ")).contains(", for 8 labor.")
+    }
+
+    map = send("ash", "map")
+    faces = forecast_faces()
+    expect map.lines()[1..17].sum(line => line.count("#")) == 40
+
+    // This ends in the middle of a second, since the countdown is rounded up.
+    wait(30m + 500ms - Duration.from_ms(checkpoint().at - started))
+    expect send("ash", "status").ends_with("The die rolls in 30:00.")
+    expect send("ash", "map") == map and forecast_faces() == faces
+    for name in names { expect send(name, "status").contains(" 0 labor") }
+  })
+}
+
 // ## Descents
 
 test "the lookout shows the path, the faces and who will be paid" {
