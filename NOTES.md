@@ -14,6 +14,7 @@ None.
 8. Only my password opens my village, and nothing that another player is sent gives it away.
 9. While the server runs, no address founds more than its allowance in any 24 hours, however many connections ask at once.
 10. I'm never charged for a bank on the plot where the next descent enters.
+11. Works, grain and labor change only by an order or a descent, apart from a new village's first labor.
 
 ## Other rules
 - The game's `rules` and `help` (src/manual.stet) give the die's motion, the prices, and when a village is deserted.

@@ -56,16 +56,18 @@ Every change that the server saves, including any that's added later (`State.rul
 - Only a descent moves the die or its gate. So the path and faces in a forecast hold until the works change.
 - A descent never comes before it's due, and is just what the lookout would have forecast. Each village gains exactly what its fields yield.
 - Grain and score come only from a descent. So does labor, apart from a new village's first 8, and each descent brings it back to 8.
+- Between descents, works, fields, grain and labor change only by one village's orders, at their listed price, or by a founding that touches nobody else. Neither moves the next descent, and nothing puts it off.
 - A village that's still playing never loses a field, and no change brings its desertion forward. No village is removed, or has its password changed.
 
-What players and the timekeeper ask for (src/plan.stet and src/state.stet):
+What players and the timekeeper ask for (src/plan.stet, src/state.stet and src/timekeeper.stet):
 
 - Orders are accepted just when each is allowed and the village can pay for them all. Each is then carried out at its listed price, and no other plot changes.
 - The village pays that total, and nobody else pays. It then counts as playing for 1,000 descents.
 - No village pays for a bank on the plot where the next descent enters.
 - An order never changes what stands on the field of a rival who's still playing.
 - The saved game accepts any free name, up to 10,000 villages. Founding a village changes no other, and doesn't touch the mountain.
-- When the timekeeper makes its change and a descent is due, the die rolls once, and the next is set an interval later. Orders and foundings don't move that time, and a connection saves nothing else.
+- When the timekeeper makes its change and a descent is due, the die rolls once, and the next is set an interval later. Before it's due, its time moves only if it's more than an interval away.
+- The server saves no other kind of change than an order, a founding and the timekeeper's (src/main.stet).
 
 Signing in (src/talk.stet, src/sign_in.stet and src/main.stet):
 
@@ -77,7 +79,6 @@ Signing in (src/talk.stet, src/sign_in.stet and src/main.stet):
 
 - They assume that the library's store works, and that the saved game began as a new one.
 - They cover calls that return. Only the die's route is proved never to panic. A change that panics saves nothing.
-- A new kind of change could still take a village's grain or labor, alter the works, or move the time of the next descent, and keep `State.rules`. That's ruled out only for today's three: orders, foundings and the timekeeper's.
 - The claims share the grid and its heights with the code.
 - They begin once a line is parsed, and end before a reply is put into words. Of the news, they say only that a backlog is taken up to one descent at a time.
 

@@ -18,6 +18,52 @@ spec fn die_has_waited(before: State, after: State) -> Bool {
   after.mountain.die == before.mountain.die and after.mountain.gate() == before.mountain.gate()
 }
 
+// Between descents, a change is just the one founding or the one village's orders that it
+// announces. If it announces nothing, it can only set the time of the first descent, or bring the
+// next forward.
+spec fn is_as_announced(before: State, after: State) -> Bool {
+  if after.event_count == before.event_count {
+    return identical(after.mountain, before.mountain)
+      and keeps_villages_but(none, before, after)
+      and if before.next_descent_at is some(due) {
+        after.next_descent_at is some(next) and next <= due
+      }
+  }
+
+  after.event_count == before.event_count + 1
+    and after.next_descent_at == before.next_descent_at
+    and match after.events.get(before.event_count) {
+      some(:founded(name)) => is_founding(before, after, name)
+      some(:worked(name, orders)) => are_orders(before, after, name, orders)
+      some(:descended(_)) | none => false
+    }
+}
+
+spec fn is_founding(before: State, after: State, name: Name) -> Bool {
+  not before.villages.has(name)
+    and keeps_villages_but(name, before, after)
+    and identical(after.mountain, before.mountain)
+}
+
+spec fn are_orders(before: State, after: State, name: Name, orders: [Order]) -> Bool {
+  planned = plan_for(before.mountain, name, orders)
+  descents = before.mountain.descents
+  are_allowed(before, name, orders)
+    and SpecMap.of(after.mountain.works) == planned.works
+    and SpecMap.of(after.mountain.fields) == planned.fields
+    and keeps_villages_but(name, before, after)
+    and before.villages.get(name) is some(was)
+    and after.villages.get(name) is some(now)
+    and now.grain == was.grain - planned.grain
+    and now.labor(descents) == was.labor(descents) - planned.labor
+}
+
+spec fn keeps_villages_but(changed: Name?, before: State, after: State) -> Bool {
+  every name: Name {
+    if changed != name { after.villages.get(name) == before.villages.get(name) }
+  }
+}
+
 // Grain, score and labor come only from a descent, apart from a new village's first labor.
 spec fn nobody_has_gained(before: State, after: State) -> Bool {
   descents = before.mountain.descents

@@ -14,6 +14,16 @@ import ./timekeeper
 import ./sign_in
 import ./village { Village }
 
+// The server saves nothing but orders, foundings and the time. Each of these saves one change.
+claim never uses saved_state.Database.change except [
+  talk.save_orders,
+  sign_in.found,
+  timekeeper.save_time,
+]
+
+claim never uses saved_state.Database.write
+claim never uses Village.pay except [State.give_orders]
+
 // Orders come only from connections, and only a login reads a password's hash.
 claim never uses State.give_orders except [talk.handle_connection]
 claim never uses Village.login_hash except [sign_in.find_account]

@@ -31,7 +31,10 @@ fn count_founding(address: Str, allowance: Allowance) {
 
 // `address` stands for the client's address.
 pub fn found(address: Str, allowance: Allowance, name: Name, password: Str) {
-  claim if succeeds { saved_state.Database.change returned _ }
+  claim saved_state.Database.change.calls.size <= 1
+  claim if succeeds {
+    saved_state.Database.change returned _ and State.found returned _
+  }
 
   // What's saved is that name and the library's hash of that password, within the address's limits.
   claim before State.found(_, founded, saved) {

@@ -36,6 +36,10 @@ pub State is saved_state.Stored {
       has_descended(before, after) and before.next_descent_at is some(due) and due <= tx.now
     }
 
+    proved require if after.mountain.descents == before.mountain.descents {
+      is_as_announced(before, after)
+    }
+
     proved require keeps_players_fields(before, after) and keeps_passwords(before, after)
     proved require if before.is_valid() { after.is_valid() and hastens_no_desertion(before, after) }
   }
@@ -98,7 +102,8 @@ pub fn State.give_orders(edit self, name: Name, orders: [Order]) -> Cost {
 
   // The village pays just what it's told, and nobody else pays.
   claim if succeeds {
-    has_paid((old self).village(name), @village(name), result, @mountain.descents)
+    @villages.has(name)
+      and has_paid((old self).village(name), @village(name), result, @mountain.descents)
   }
 
   claim every other: Name {
@@ -108,6 +113,12 @@ pub fn State.give_orders(edit self, name: Name, orders: [Order]) -> Cost {
   claim spares_rivals(old self, self, name)
   claim grants_only_to(old self, self, name)
   claim @next_descent_at == old @next_descent_at
+  claim if succeeds {
+    @event_count == old @event_count + 1
+      and @events.get(old @event_count) is some(:worked(by, given))
+      and by == name
+      and given == orders
+  }
 
   var cost = Cost {}
   for done, order in orders {
@@ -181,6 +192,15 @@ pub fn State.needs_timekeeper(self, now: Moment, interval: Duration) -> Bool {
   now >= due or due - now > interval
 }
 
+// The next descent is a whole interval after one that's due, and is never put off.
+pub spec fn State.next_descent_as_of(self, now: Moment, interval: Duration) -> Moment {
+  if @next_descent_at is some(due) and now < due {
+    min(due, now + interval)
+  } else {
+    now + interval
+  }
+}
+
 // Descents that were missed while the server was down aren't made up.
 pub fn State.keep_time(edit self, now: Moment, interval: Duration) {
   spec is_due = old @next_descent_at is some(time) and now >= time
@@ -195,13 +215,7 @@ pub fn State.keep_time(edit self, now: Moment, interval: Duration) {
     identical(self, State { ..old self, next_descent_at: @next_descent_at })
   }
 
-  // The next is a whole interval later, and is never put off.
-  claim @next_descent_at
-    == if old @next_descent_at is some(time) and not is_due {
-      min(time, now + interval)
-    } else {
-      now + interval
-    }
+  claim @next_descent_at == (old self).next_descent_as_of(now, interval)
 
   if not @needs_timekeeper(now, interval) { return }
   if @next_descent_at is some(due) and now >= due { @announce(:descended(@descend())) }

@@ -170,6 +170,9 @@ fn Session.carry_out(edit self, connection: listener.Connection, request: Reques
 
 // The reply is made inside the change, since the die may have rolled by the time that it's saved.
 fn save_orders(name: Name, orders: [Order]) -> Reply {
+  claim saved_state.Database.change.calls.size <= 1
+  claim if succeeds { State.give_orders(_, name, orders) returned _ }
+
   database.change(rules.no_caller(), (state, _) => {
     cost = state.give_orders(name, orders)
     Reply {

@@ -1,6 +1,7 @@
 // Lets the die go when its time comes.
 import tasks
 import server/rules
+import server/saved_state
 import ./state { database, State }
 
 // Looking often, and not sleeping until the descent, copes with a clock that's set or a machine
@@ -14,7 +15,7 @@ pub fn run(interval: Duration) {
   loop {
     var pause = glance
     if database.state().needs_timekeeper(Clock.now(), interval) {
-      database.change(rules.no_caller(), (state, tx) => state.keep_time(tx.now, interval)) catch e {
+      save_time(interval) catch e {
         Log.line("can't save the descent yet: {e}")
         pause = retry_delay
       }
@@ -22,4 +23,16 @@ pub fn run(interval: Duration) {
 
     if tasks.sleep(pause) is not :woke { return }
   }
+}
+
+fn save_time(interval: Duration) {
+  claim saved_state.Database.change.calls.size <= 1
+  claim if succeeds { State.keep_time called }
+
+  database.change(rules.no_caller(), (state, tx) => {
+    // State.rules doesn't know the interval, so it can't say this of the time that's saved.
+    claim state.next_descent_at == (old state).next_descent_as_of(tx.now, interval)
+
+    state.keep_time(tx.now, interval)
+  })
 }
