@@ -72,7 +72,7 @@ What players and the timekeeper ask for (src/plan.stet, src/state.stet and src/t
 Signing in (src/talk.stet, src/sign_in.stet and src/main.stet):
 
 - A connection gives orders only for a village that it has founded or logged in to, and a login succeeds only if the library's password check does.
-- A founding is saved only if the library's rate limit allowed it, and with the library's hash of the password that was given.
+- A founding is saved only if the library's counts of the address's tries and foundings have room for it, and it's counted once its save is confirmed. It has the library's hash of the password that was given.
 - Only a login's check asks a village for its password's hash, which is private to src/village.stet.
 
 ### Where the proofs stop
@@ -87,7 +87,8 @@ Signing in (src/talk.stet, src/sign_in.stet and src/main.stet):
 - Parsing, and what the maps, receipts, status, ranking and news say. Generated games on the server hold the status and the news to the receipts and the forecast's map.
 - That replies and news come in the order of events, and that the lookout's last word before a descent is what it pays.
 - That a password opens its own village and no other, and that nothing a rival is sent depends on it. How long a reply takes isn't compared.
-- The limits on passwords, lines, foundings and silence.
+- The limits on passwords, lines, silence and tries at founding, and what a locked login is told.
+- That each address gets just its allowance in any 24 hours, however many connections ask at once, and that refused foundings don't count.
 - That a full server has the memory for everyone that it let in (test/full_house.sh).
 - That the timekeeper comes on time, also after downtime.
 - That refused orders and `try` change nothing, which relies on a draft's being dropped.

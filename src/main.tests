@@ -308,7 +308,7 @@ fn with_allowance(allowance: Str, scenario: fn()) {
   scenarios.run(main, settings: ["--listen", "127.0.0.1:8090", "--foundings", allowance], scenario)
 }
 
-fn found_on(client: Str, names: [Str]) {
+fn found_on(client: Str, names: [Text]) {
   for name in names {
     expect send(client, "found {name} tumbling-barn").starts_with("You founded {name}.")
   }
@@ -371,6 +371,24 @@ test "the hour's limit on tries comes before the day's, and counts the day's ref
 
     expect send("ash", "found elm tumbling-barn")
       == "No: too many of those have come from your address. Wait a little."
+  })
+}
+
+test "the largest allowance is exact, and each founding counts for just 24 hours" {
+  set_time_limit(120s)
+  with_allowance("1000", () => {
+    connect("school")
+    names = List.filled_by(1_000, n => "{n}".bytes.map(digit => digit - '0' + 'a').utf8_lossy())
+    for group in names.chunks(50) {
+      found_on("school", group)
+      wait(1h, jumps: 1)
+    }
+
+    wait(3h + 55m, jumps: 1)
+    expect send("school", "found oak tumbling-barn") == days_refusal
+    wait(11m, jumps: 1)
+    found_on("school", names[..50].map(name => "upper{name}"))
+    expect send("school", "found oak tumbling-barn") == days_refusal
   })
 }
 

@@ -29,7 +29,7 @@ fn count_founding(address: Str, allowance: Allowance) {
   _ = rate.spend(daily(allowance), address, 1)
 }
 
-// `address` stands for the client's address.
+// `address` is the key that the client's limits are counted under.
 pub fn found(address: Str, allowance: Allowance, name: Name, password: Str) {
   claim saved_state.Database.change.calls.size <= 1
   claim if succeeds {
@@ -47,7 +47,9 @@ pub fn found(address: Str, allowance: Allowance, name: Name, password: Str) {
   }
 
   // It's counted once it has been saved.
-  claim after saved_state.Database.change returned _ { count_founding(address, allowance) called }
+  claim after saved_state.Database.change returned _ {
+    rate.spend(daily(allowance), address, 1) called
+  }
 
   if not rate.spend(tries, address, 1) { fail Refusal.founding_too_fast }
 
