@@ -9,27 +9,32 @@ None.
 3. What the lookout forecasts is what happens, unless someone changes the ground.
 4. Each of my fields that the die touches pays me the first face pressed into it, once per descent, even if the server crashes.
 5. The die crushes the works that it meets, and no others.
-6. Nobody else can spend my labor or grain, build on my fields, or take them while I'm playing.
+6. Nobody else can spend my labor or grain, build on my fields, or take them while I'm playing. Only a season's end clears them.
 7. An order is carried out whole at its price, or it's refused and costs nothing.
 8. Only my password opens my village, and nothing that another player is sent gives it away.
 9. While the server runs, no address founds more than its allowance in any 24 hours, however many connections ask at once.
 10. I'm never charged for a bank on the plot where the next descent enters.
-11. Works, grain and labor change only by an order or a descent, apart from a new village's first labor.
+11. Works, grain and labor change only by an order, a descent or a season's end, apart from a new village's first labor.
+12. A season ends exactly once, with the descent that was announced as its last, even if the server crashes. Nothing else clears the land or the grain.
+13. A season's winners are just those who harvested most in it, counting its last descent, and a result never changes afterward.
+14. All villages start a new season equal: nothing from an earlier one gives grain, land, labor or a better price.
 
 ## Other rules
 - The game's `rules` and `help` (src/manual.stet) give the die's motion, the prices, and when a village is deserted.
-- The game has no winner and no end. It ranks the villages by all that they've harvested.
-- Only a deserted village's fields can be taken, so once active villages hold all the land, a newcomer has to wait.
+- A season's length is announced only once it's saved. If a new or an old game's first save fails, replies say `Season 1's length hasn't been set yet.` until one succeeds.
+- If a descent is overdue when a game from before seasons opens, it's the first of season 1's descents.
+- A season's result is part of its last descent's telling, at the same pace. Only the ten results that `seasons` shows are kept.
+- Only a deserted village's fields can be taken, so once active villages hold all the land, a newcomer has to wait for the next season.
 - Founding needs no invitation, and no village is removed.
 - There's no TLS port, so `help` and README.md warn that passwords travel unencrypted.
 - Every game has the same mountain, of 13 columns and 16 rows. The die first starts above column F, and five columns further east each time, wrapping around.
 - A descent is settled in an instant and then narrated, so an order given during the telling is for the next one. Typing a line, or more news, skips to the end.
 - Replies and news come in the order of events, so news may come between a request and its reply. The lookout always speaks of the next descent to be told.
-- After downtime, an overdue descent happens at once. Others that were missed aren't made up.
+- After downtime, an overdue descent happens at once. Others that were missed aren't made up, and don't count toward the season.
 - A clock that's set back delays a descent by up to one interval, or up to a minute if that's longer.
 - Works belong to nobody, and stand until they're crushed or leveled. A claimed plot keeps its work.
 - Logging in isn't an order, so it doesn't keep a village from being deserted.
-- `villages` shows the first 20 and your own. Ties go by name.
+- `villages` ranks by this season's harvest, and shows the first 20 and your own. Ties go by name there, but share a place in `status`.
 - The maps mark a rival's field with its first letter, but use `V` for v, which is a chute.
 - A name is 1 to 16 letters. A password is the rest of the line, has at least 8 characters, and isn't one of the commonest or the village's own name. Case matters only in a password.
 - There's room for 10,000 villages, and one address may try to found 60 in an hour. Refused tries count. That limit is checked first, then the day's allowance, and then the password and the name. A restart resets both counts.
