@@ -1,6 +1,7 @@
 import ./grid { Plot }
 import ./order { Order }
 import ./protocol
+import ./season
 import ./state { State }
 
 pub fn at(label: Str) -> Plot { Plot.parse(label) else panic("there's no such plot") }
@@ -18,8 +19,8 @@ pub fn two_villages() -> State {
 }
 
 // Has the timekeeper come when the next descent is due.
-pub fn let_die_roll(edit state: State) {
-  if state.next_descent_at is none { state.keep_time(Moment.epoch(), 3m) }
+pub fn let_die_roll(edit state: State, length: season.Length = 100) {
+  if state.next_descent_at is none { state.keep_time(Moment.epoch(), 3m, length) }
   due = state.next_descent_at else panic("the timekeeper has been")
-  state.keep_time(due, 3m)
+  state.keep_time(due, 3m, length)
 }

@@ -1,4 +1,4 @@
-// mountain-die --listen HOST:PORT [--data DIR] [--every DURATION] [--foundings N]
+// mountain-die --listen HOST:PORT [--data DIR] [--every DURATION] [--season N] [--foundings N]
 //
 // The server of The Mountain Die. README.md has the rules and the commands.
 import cli
@@ -8,6 +8,7 @@ import tasks
 import server/account
 import server/listener
 import server/saved_state
+import ./season
 import ./state { database, State }
 import ./talk
 import ./timekeeper
@@ -30,7 +31,7 @@ claim never uses Village.login_hash except [sign_in.find_account]
 claim never uses sign_in.find_account except [sign_in.log_in]
 
 // Only the timekeeper lets the die go, and no founding skips the checks in sign_in.stet.
-claim never uses State.keep_time except [timekeeper.run]
+claim never uses State.keep_time except [timekeeper.catch_up]
 claim never uses State.found except [sign_in.found]
 
 type Interval = Duration where it >= 1s, "has to be at least 1s"
@@ -39,6 +40,7 @@ data Options is cli.Cli {
   listen: net.Address,               // where players connect
   data: cli.File?,                   // the folder that holds the game (data by default)
   every: Interval = 3m,              // the time between descents
+  season: season.Length = 100,       // the descents in a season
   foundings: sign_in.Allowance = 5,  // the villages that one address may found in 24 hours
 }
 
@@ -48,10 +50,17 @@ fn serve(options: Options) {
     address.host,
     address.port,
     talk.options,
-    port => Console.line("listening on {address.line_with_port(port)}"),
+    port => {
+      // Even the first player should be told how long the season is.
+      if database.state().season.last_descent is none {
+        _ = timekeeper.catch_up(options.every, options.season)
+      }
+
+      Console.line("listening on {address.line_with_port(port)}")
+    },
     connection => talk.handle_connection(edit connection, options.foundings),
     talk.send_goodbye,
-    background: () => timekeeper.run(options.every),
+    background: () => timekeeper.run(options.every, options.season),
   )
   if not has_listened { tasks.quit(1) }
 }

@@ -597,7 +597,8 @@ test "while nobody gives an order, the works, the labor and the next descent sta
 
     // This ends in the middle of a second, since the countdown is rounded up.
     wait(30m + 500ms - Duration.from_ms(checkpoint().at - started))
-    expect send("ash", "status").ends_with("The die rolls in 30:00.")
+    expect send("ash", "status")
+      .ends_with("The die rolls in 30:00.\nSeason 1 has 100 descents left.")
     expect send("ash", "map") == map and forecast_faces() == faces
     for name in names { expect send(name, "status").contains(" 0 labor") }
   })
@@ -705,7 +706,9 @@ test "a descent that can't be saved waits until it can" {
     _ = send("ash", "claim F8")
     set_disk_fault(:full)
     wait(40s)
-    expect send("ash", "status").ends_with("0 in all.\nYour fields: F8\nThe die is about to roll.")
+    expect send("ash", "status").ends_with(
+      "0 in all.\nYour fields: F8\nThe die is about to roll.\nSeason 1 has 100 descents left."
+    )
 
     set_disk_fault(:ok)
     wait(6s)
@@ -725,7 +728,8 @@ test "a rehearsal changes nothing, and shows what the orders would bring" {
 
     _ = send("ash", "claim E5, dig F4 w")
     forecast = send("ash", "forecast").lines()
-    expect forecast[..forecast.size - 1] == rehearsal[1..rehearsal.size - 1]
+    expect forecast[..forecast.size - 2] == rehearsal[1..rehearsal.size - 2]
+    expect forecast.last() == rehearsal.last()
   })
 }
 
@@ -827,6 +831,75 @@ test "a silent visitor is dropped in the end, but a player may watch for good" {
   })
 }
 
+// ## Seasons
+
+fn season_settings(length: Int) -> List<Text> {
+  ["--listen", "127.0.0.1:8090", "--every", "1h", "--season", "{length}"]
+}
+
+fn with_seasons(length: Int, scenario: fn()) {
+  scenarios.run(main, autostart: false, () => {
+    start(season_settings(length))
+    scenario()
+  })
+}
+
+// Returns the rest of the news that the client has coming.
+fn skip_telling(client: Str) -> Text { write_bytes(client, "\n", 1s).bytes().utf8_lossy().trim() }
+
+// Lets the die go, on a server whose interval is an hour, and returns what the client hears.
+fn hear_descent(client: Str) -> Text {
+  move_clock(1h)
+  wait(1s)
+  skip_telling(client)
+}
+
+test "a season has 100 descents by default, as even the first visitor to a slow server is told" {
+  scenarios.run(main, autostart: false, () => {
+    set_disk_fault(:slow(200ms))
+    since = checkpoint()
+    start(["--listen", "127.0.0.1:8090"])
+    scenarios.wait_for(1m, () => since.output().contains("listening on"))
+    connect("visitor")
+    expect send("visitor", "forecast").ends_with("\nSeason 1 has 100 descents left.")
+  })
+}
+
+test "the server doesn't start with a season outside 1 to 10,000" {
+  scenarios.run(main, autostart: false, () => {
+    ended =
+      run_command("--listen 127.0.0.1:8090 --season {each("0", "10001", "-1", "1.5", "long")}")
+    expect ended.exit_code == 2 and ended.stderr.contains("--season") and ended.stdout == ""
+  })
+}
+
+test "each reply that says when the die rolls then says how many descents are left" {
+  with_seasons(2, () => {
+    found("ash")
+    for left in ["1 has 2 descents", "1 has 1 descent", "2 has 2 descents"] {
+      for line in ["status", "forecast", "try bank B9", "login ash tumbling-barn"] {
+        ending = send("ash", line).lines().last_items(2)
+        expect ending[0].starts_with("The die rolls in ") and ending[1] == "Season {left} left."
+      }
+
+      _ = hear_descent("ash")
+    }
+  })
+}
+
+test "a restart with another length affects only later seasons" {
+  with_seasons(3, () => {
+    connect("early")
+    _ = hear_descent("early")
+    start(season_settings(1))
+    connect("late")
+    for left in ["1 has 2 descents", "1 has 1 descent", "2 has 1 descent", "3 has 1 descent"] {
+      expect send("late", "forecast").ends_with("\nSeason {left} left.")
+      _ = hear_descent("late")
+    }
+  })
+}
+
 // ## A whole game
 
 // A player's own books, kept only from receipts and forecasts.
@@ -868,10 +941,8 @@ fn forecast_faces() -> Map<Text, Int> {
 
 // Lets the die go, and returns the first face that the news tells of on each plot.
 fn narrated_faces() -> Map<Text, Int> {
-  move_clock(1h)
-  wait(1s)
   var faces = Map<Text, Int>()
-  for line in write_bytes("ash", "\n", 1s).bytes().utf8_lossy().lines() {
+  for line in hear_descent("ash").lines() {
     ["*", _, "to", plot, face, ..] = line.words().list() else continue
     _ = faces.get_or_insert(plot, Int(face[1] - '0'))
   }

@@ -25,6 +25,7 @@ pub fn status(state: State, name: Name, now: Moment) -> Text {
     You have {village.grain} grain and {labor} labor, and have harvested {village.harvested} in all.
     Your fields: {holdings}
     {countdown(state, now)}
+    {descents_left(state)}
     """
 }
 
@@ -101,6 +102,7 @@ pub fn forecast(state: State, viewer: Name?, now: Moment) -> Text {
     {chart.path(state, descent, viewer)}
     Harvest: {harvests(descent)}.
     {countdown(state, now)}
+    {descents_left(state)}
     """
 }
 
@@ -114,4 +116,17 @@ pub fn harvests(descent: Descent) -> Text {
 
   if payments.is_empty() { return "nothing for anyone" }
   payments.map((name, parts) => "{name} {descent.harvest_of(name)} ({parts.join(", ")})").join(", ")
+}
+
+// ## Seasons
+
+fn descents_left(state: State) -> Text {
+  number = state.season.number
+  last = state.season.last_descent else return "Season {number}'s length hasn't been set yet."
+  "Season {number} has {counted(last - state.mountain.descents, "descent")} left."
+}
+
+// Int.with_noun would put a comma in 1000, which no other number in the game has.
+fn counted(count: Int, noun: Str) -> Text {
+  if count == 1 { "1 {noun}" } else { "{count} {noun}s" }
 }

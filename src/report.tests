@@ -89,8 +89,18 @@ test "the countdown rounds up to a whole second" {
   start = Moment.epoch()
   expect countdown(state, start) == "The first descent hasn't been called yet."
 
-  state.keep_time(start, 3m)
+  state.keep_time(start, 3m, 100)
   expect countdown(state, start) == "The die rolls in 3:00."
   expect countdown(state, start + 3m - 1ms) == "The die rolls in 0:01."
   expect countdown(state, start + 3m) == "The die is about to roll."
+}
+
+// ## Seasons
+
+test "a season's length isn't announced until it's set" {
+  var state = State.new()
+  expect descents_left(state) == "Season 1's length hasn't been set yet."
+
+  state.keep_time(Moment.epoch(), 3m, 10_000)
+  expect descents_left(state) == "Season 1 has 10000 descents left."
 }

@@ -10,6 +10,7 @@ import ./mountain { Mountain }
 import ./order { Cost, labor_to_build, leveling_labor, Order }
 import ./plan { are_allowed, empty_plan, plan_for }
 import ./refusal { Refusal }
+import ./season { Season }
 import ./village { has_gained, has_paid, Name, Village }
 
 const max_villages = 10_000
@@ -21,6 +22,7 @@ pub type State {
   pub readonly villages: store.Table<Name, Village> = store.Table(max_rows: max_villages),
   pub readonly mountain: Mountain = Mountain.new(),
   pub readonly next_descent_at: Moment? = none,  // This is none until the server first starts.
+  pub readonly season: Season = Season {},
   events: store.Table<Int, Event> = store.Table(),
   pub readonly event_count: Size = 0,
 }
@@ -186,8 +188,12 @@ fn State.carry_out(edit self, name: Name, order: Order) -> Cost {
 
 // ## Descents
 
-// A descent that's more than an interval away means that the clock or the interval was changed.
 pub fn State.needs_timekeeper(self, now: Moment, interval: Duration) -> Bool {
+  @season.last_descent is none or @needs_new_time(now, interval)
+}
+
+// A descent that's more than an interval away means that the clock or the interval was changed.
+fn State.needs_new_time(self, now: Moment, interval: Duration) -> Bool {
   due = @next_descent_at else return true
   now >= due or due - now > interval
 }
@@ -201,8 +207,9 @@ pub spec fn State.next_descent_as_of(self, now: Moment, interval: Duration) -> M
   }
 }
 
-// Descents that were missed while the server was down aren't made up.
-pub fn State.keep_time(edit self, now: Moment, interval: Duration) {
+// Descents that were missed while the server was down aren't made up. `length` is for a season that
+// begins now.
+pub fn State.keep_time(edit self, now: Moment, interval: Duration, length: season.Length) {
   spec is_due = old @next_descent_at is some(time) and now >= time
 
   // The die rolls just when it's due, and the descent that's announced is the one that was
@@ -217,8 +224,14 @@ pub fn State.keep_time(edit self, now: Moment, interval: Duration) {
 
   claim @next_descent_at == (old self).next_descent_as_of(now, interval)
 
-  if not @needs_timekeeper(now, interval) { return }
-  if @next_descent_at is some(due) and now >= due { @announce(:descended(@descend())) }
+  if @season.last_descent is none { @season.last_descent = @mountain.descents + length }
+  if not @needs_new_time(now, interval) { return }
+  if @next_descent_at is some(due) and now >= due {
+    descent = @descend()
+    if @season.last_descent == descent.number { @end_season(length) }
+    @announce(:descended(descent))
+  }
+
   @next_descent_at = now + interval
 }
 
@@ -244,6 +257,12 @@ fn State.descend(edit self) -> Descent {
   }
 
   descent
+}
+
+// ## Seasons
+
+fn State.end_season(edit self, next_length: season.Length) {
+  @season = Season { number: @season.number + 1, last_descent: @mountain.descents + next_length }
 }
 
 // ## Events

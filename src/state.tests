@@ -85,7 +85,7 @@ test "a chute brings the die to a field once, and takes it from a rival's" {
 // ## Descents
 
 fn State.descents_at(edit self, since_start: Duration) -> Size {
-  @keep_time(Moment.epoch() + since_start, 3m)
+  @keep_time(Moment.epoch() + since_start, 3m, 100)
   @mountain.descents
 }
 

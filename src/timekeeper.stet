@@ -2,6 +2,7 @@
 import tasks
 import server/rules
 import server/saved_state
+import ./season
 import ./state { database, State }
 
 // Looking often, and not sleeping until the descent, copes with a clock that's set or a machine
@@ -9,23 +10,30 @@ import ./state { database, State }
 const glance = 250ms
 const retry_delay = 5s
 
-pub fn run(interval: Duration) {
-  claim before State.keep_time(_, _, given) { given == interval }
+pub fn run(interval: Duration, length: season.Length) {
+  claim before State.keep_time(_, _, given, descents) { given == interval and descents == length }
 
   loop {
-    var pause = glance
-    if database.state().needs_timekeeper(Clock.now(), interval) {
-      save_time(interval) catch e {
-        Log.line("can't save the descent yet: {e}")
-        pause = retry_delay
-      }
-    }
-
+    pause = if catch_up(interval, length) { glance } else { retry_delay }
     if tasks.sleep(pause) is not :woke { return }
   }
 }
 
-fn save_time(interval: Duration) {
+// Does whatever is due, and returns false if that couldn't be saved.
+pub fn catch_up(interval: Duration, length: season.Length) -> Bool {
+  claim before State.keep_time(_, _, given, descents) { given == interval and descents == length }
+
+  if database.state().needs_timekeeper(Clock.now(), interval) {
+    save_time(interval, length) catch e {
+      Log.line("can't save the descent yet: {e}")
+      return false
+    }
+  }
+
+  true
+}
+
+fn save_time(interval: Duration, length: season.Length) {
   claim saved_state.Database.change.calls.size <= 1
   claim if succeeds { State.keep_time called }
 
@@ -33,6 +41,6 @@ fn save_time(interval: Duration) {
     // State.rules doesn't know the interval, so it can't say this of the time that's saved.
     claim state.next_descent_at == (old state).next_descent_as_of(tx.now, interval)
 
-    state.keep_time(tx.now, interval)
+    state.keep_time(tx.now, interval, length)
   })
 }
