@@ -630,7 +630,7 @@ test "the die rolls on time, and pays what was forecast" {
     for name in ["ash", "elm"] { found(name) }
     _ = send("elm", "claim F8")
     wait(25s)
-    expect send("elm", "status").contains("harvested 0 in all")
+    expect send("elm", "status").contains("harvested 0 this season and 0 in all")
     wait(5s)
     expect send("elm", "status").contains("You have 6 grain")
     expect send("elm", "villages") == "1. elm: 6 harvested, 1 field\n2. ash: 0 harvested, 0 fields"
@@ -655,7 +655,7 @@ test "after a day's downtime, the die rolls at once, and only once" {
     move_clock(24h)
     start([])
     wait(2s)
-    expect status_after_login("ash").contains("harvested 6 in all")
+    expect status_after_login("ash").contains("harvested 6 this season and 6 in all")
     expect send("ash again", "forecast").starts_with("Descent 2 ")
   })
 }
@@ -696,7 +696,7 @@ test "whatever fails during a descent, the field is paid exactly once" {
     wait(6s)
 
     // Descents 2 and 3 miss F8, so it doesn't matter if recovering took a while.
-    expect status_after_login("ash").contains("harvested 6 in all")
+    expect status_after_login("ash").contains("harvested 6 this season and 6 in all")
   })
 }
 
@@ -712,7 +712,7 @@ test "a descent that can't be saved waits until it can" {
 
     set_disk_fault(:ok)
     wait(6s)
-    expect send("ash", "status").contains("harvested 6 in all")
+    expect send("ash", "status").contains("harvested 6 this season and 6 in all")
   })
 }
 
@@ -847,7 +847,7 @@ fn with_seasons(length: Int, scenario: fn()) {
 // Returns the rest of the news that the client has coming.
 fn skip_telling(client: Str) -> Text { write_bytes(client, "\n", 1s).bytes().utf8_lossy().trim() }
 
-// Lets the die go, on a server whose interval is an hour, and returns what the client hears.
+// Lets the die go, if its interval is an hour, and returns what the client hears a second later.
 fn hear_descent(client: Str) -> Text {
   move_clock(1h)
   wait(1s)
@@ -900,6 +900,52 @@ test "a restart with another length affects only later seasons" {
   })
 }
 
+// Plays a season of two descents up to its last, which will leave ash with 6 and birch with 5.
+fn play_until_last_descent() {
+  for name in ["ash", "birch"] { found(name) }
+  _ = send("ash", "claim F8, bank A9")
+  _ = send("birch", "claim L6")
+  expect hear_descent("ash").contains("Harvest: ash 6 (F8 6).")
+  expect send("ash", "claim F9").starts_with("You claimed F9, for 5 grain.")
+  expect send("ash", "forecast").contains("\nHarvest: birch 5 (L6 5).\n")
+}
+
+test "a season's last descent pays, and then the land and the grain are gone" {
+  with_seasons(2, () => {
+    connect("visitor")
+    bare_map = send("visitor", "map")
+    play_until_last_descent()
+    _ = send("ash", "dig A10 east")
+    _ = hear_descent("ash")
+
+    expect send("visitor", "map") == bare_map
+    expect send("ash", "status").starts_with("You have 0 grain and 8 labor, ")
+    expect send("birch", "status") == """
+      You have 0 grain and 8 labor, and have harvested 0 this season and 5 in all.
+      Your fields: none yet. The first is free, as in: claim F8
+      The die rolls in 59:59.
+      Season 2 has 2 descents left.
+      """
+  })
+}
+
+test "in the next season a first field is free again, and the die carries on" {
+  with_seasons(2, () => {
+    play_until_last_descent()
+    _ = hear_descent("ash")
+    expect send("birch", "try claim F8").starts_with("Suppose you claimed F8, for free.")
+    expect send("birch", "claim C7").starts_with("You claimed C7, for free.")
+    expect send("ash", "claim H6").starts_with("You claimed H6, for free.")
+
+    expect hear_descent("ash").contains("Descent 3 begins!\n*   south to C1  [6]\n")
+    expect send("ash", "villages") == "1. birch: 6 harvested, 1 field\n2. ash: 0 harvested, 1 field"
+
+    expect hear_descent("ash").contains("Harvest: ash 4 (H6 4).")
+    expect send("ash", "status").contains(" 0 this season and 10 in all.")
+    expect send("birch", "status").contains(" 0 this season and 11 in all.")
+  })
+}
+
 // ## A whole game
 
 // A player's own books, kept only from receipts and forecasts.
@@ -908,13 +954,15 @@ data Books {
   grain: Int = 0,
   labor: Int = 8,
   harvested: Int = 0,
+  season_harvest: Int = 0,
   fields: List<Text> = [],
 }
 
 fn Books.check(self) {
   fields = if @fields.is_empty() { "none yet." } else { "{@fields.join(" ")}\n" }
   expect send(@name, "status").starts_with(
-    "You have {@grain} grain and {@labor} labor, and have harvested {@harvested} in all.\n"
+    "You have {@grain} grain and {@labor} labor, "
+      + "and have harvested {@season_harvest} this season and {@harvested} in all.\n"
       + "Your fields: {fields}"
   )
 }
@@ -974,9 +1022,16 @@ fn Books.play(edit self, edit rng: random.Rng) {
   @labor -= amount_of("labor", receipt)
 }
 
+fn close_books(edit players: [Books]) {
+  for edit books in players {
+    books = Books { name: books.name, harvested: books.harvested }
+  }
+}
+
 test "over several descents and a power failure, players get just what they were told" (seed: u32) {
   set_time_limit(120s)
-  with_server(interval: "1h", () => {
+  length = each(2, 100)
+  with_seasons(length, () => {
     var rng = random.new(seed)
     var players = [Books { name: "ash" }, Books { name: "elm" }]
     for books in players { found(books.name) }
@@ -1001,9 +1056,12 @@ test "over several descents and a power failure, players get just what they were
         harvest = books.fields.sum(plot => faces.get(plot) else 0)
         books.grain += harvest
         books.harvested += harvest
+        books.season_harvest += harvest
         books.labor = 8
-        books.check()
       }
+
+      if (round + 1) % length == 0 { close_books(edit players) }
+      for books in players { books.check() }
     }
   })
 }

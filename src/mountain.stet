@@ -29,6 +29,11 @@ pub Mountain is store.Row
 
 pub fn Mountain.new() -> Mountain { Mountain {} }
 
+pub fn Mountain.clear(edit self) {
+  @fields = Map()
+  @works = Map()
+}
+
 // ## Fields
 
 pub spec fn Mountain.field_count(self, name: Name) -> Int {

@@ -22,16 +22,16 @@ pub fn status(state: State, name: Name, now: Moment) -> Text {
   }
 
   """
-    You have {village.grain} grain and {labor} labor, and have harvested {village.harvested} in all.
+    You have {village.grain} grain and {labor} labor, and have harvested {village.season_harvest()} this season and {village.harvested} in all.
     Your fields: {holdings}
     {countdown(state, now)}
     {descents_left(state)}
     """
 }
 
-// Shows the leaders, and the viewer's own village wherever it ranks.
+// Shows this season's leaders, and the viewer's own village wherever it ranks.
 pub fn ranking(state: State, viewer: Name?) -> Text {
-  var scores = state.villages.all().map(row => (row.key(), row.value().harvested))
+  var scores = state.villages.all().map(row => (row.key(), row.value().season_harvest()))
   if scores.is_empty() { return "Nobody has founded a village yet." }
   scores.sort_by_int(((_, harvested)) => -harvested)
 

@@ -31,13 +31,16 @@ test "the ranking has the first 20 and the viewer's own, and ties go by name" {
   expect ranks(state, "z") == "{leaders} 27. z"
 }
 
-test "the ranking goes by all that was harvested, and not by what's left" {
+test "the ranking goes by all that was harvested this season, and not by what's left" {
   var state = two_villages()
   _ = state.give_orders("ash", orders_in("claim F5"))
   _ = state.give_orders("elm", orders_in("claim F8"))
   let_die_roll(edit state)
   _ = state.give_orders("elm", orders_in("claim F9"))
   expect ranking(state, none) == "1. elm: 6 harvested, 2 fields\n2. ash: 2 harvested, 1 field"
+
+  for _ in 1..100 { let_die_roll(edit state) }
+  expect ranks(state, none) == "1. ash 2. elm"
 }
 
 test "the ranking says which villages are deserted" {

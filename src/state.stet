@@ -262,6 +262,15 @@ fn State.descend(edit self) -> Descent {
 // ## Seasons
 
 fn State.end_season(edit self, next_length: season.Length) {
+  for name, was in @villages.all().to_map() {
+    var village = was
+    village.end_season()
+
+    // Most villages of a large game have harvested nothing, and needn't be saved again.
+    if village != was { @villages.put(name, village) }
+  }
+
+  @mountain.clear()
   @season = Season { number: @season.number + 1, last_descent: @mountain.descents + next_length }
 }
 

@@ -1,5 +1,5 @@
 import ./chart
-import ./fixtures { orders_in, two_villages }
+import ./fixtures { let_die_roll, orders_in, two_villages }
 
 // As in the store, the orders edit a draft, which is kept only if they succeed.
 fn State.order(edit self, name: Name, line: Str) -> Cost {
@@ -104,6 +104,18 @@ test "a clock that's set back delays the die by one interval at most" {
   expect state.descents_at(24h) == 0
   expect state.descents_at(0s) == 0
   expect state.descents_at(3m) == 1
+}
+
+// ## Seasons
+
+test "the count toward desertion carries on through seasons" {
+  var state = two_villages()
+  _ = state.order("ash", "claim F8")
+  for _ in 0..999 { let_die_roll(edit state, 7) }
+  expect not state.is_deserted("ash")
+
+  let_die_roll(edit state, 7)
+  expect state.is_deserted("ash")
 }
 
 // ## Events

@@ -18,7 +18,8 @@ pub type Name = Text where 1 <= it.size <= max_name_size and it.bytes.all(byte =
 pub type Village {
   password_hash: Text,
   pub readonly grain: Size = 0,
-  pub readonly harvested: Size = 0,  // This is its score, which spending doesn't lower.
+  pub readonly harvested: Size = 0,  // This is for all seasons, and spending doesn't lower it.
+  harvested_earlier: Size = 0,  // The part of that from seasons that have ended.
   last_worked: Size,  // The number of descents that came before its latest order.
   labor_left: Labor = labor_per_descent,  // What it had after that order.
 }
@@ -54,6 +55,9 @@ pub fn Village.is_deserted(self, descents: Size) -> Bool {
   descents - @last_worked >= descents_until_deserted
 }
 
+// This is its score.
+pub fn Village.season_harvest(self) -> Int { @harvested - @harvested_earlier }
+
 pub fn Village.pay(edit self, cost: Cost, descents: Size) {
   // A village can spend all that it has, and no more.
   claim succeeds == (cost.grain <= old @grain and cost.labor <= old @labor(descents))
@@ -86,4 +90,10 @@ pub spec fn has_gained(before: Village, after: Village?, grain: Int) -> Bool {
     and now.grain == before.grain + grain
     and now.harvested == before.harvested + grain
     and now == Village { ..before, grain: now.grain, harvested: now.harvested }
+}
+
+// The season's last descent has already restored its labor.
+pub fn Village.end_season(edit self) {
+  @grain = 0
+  @harvested_earlier = @harvested
 }
