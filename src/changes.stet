@@ -35,7 +35,7 @@ spec fn is_as_announced(before: State, after: State) -> Bool {
     and match after.events.get(before.event_count) {
       some(:founded(name)) => is_founding(before, after, name)
       some(:worked(name, orders)) => are_orders(before, after, name, orders)
-      some(:descended(_)) | none => false
+      some(:descended(_)) | some(:ended_season(_, _)) | none => false
     }
 }
 

@@ -943,6 +943,78 @@ test "in the next season a first field is free again, and the die carries on" {
     expect hear_descent("ash").contains("Harvest: ash 4 (H6 4).")
     expect send("ash", "status").contains(" 0 this season and 10 in all.")
     expect send("birch", "status").contains(" 0 this season and 11 in all.")
+    expect send("ash", "seasons")
+      == "Season 2 was won by birch, with 6.\nSeason 1 was won by ash, with 6."
+  })
+}
+
+test "everyone hears who harvested most, however much they spent, right after the last descent" {
+  with_seasons(2, () => {
+    play_until_last_descent()
+    connect("visitor")
+    for heard in [hear_descent("ash"), skip_telling("birch"), skip_telling("visitor")] {
+      expect heard.count("* Season ") == 2 and heard.ends_with("""
+        * The die rests in the valley. Harvest: birch 5 (L6 5).
+        * Everyone's labor returns, and the lookout has a new forecast.
+        * Season 1 was won by ash, with 6.
+        * Season 2 begins. The land is clear, and a first field is free.
+        """)
+    }
+
+    expect send("visitor", "seasons") == "Season 1 was won by ash, with 6."
+  })
+}
+
+test "villages that tie each win, counting the last descent" {
+  with_seasons(2, () => {
+    for (name, plot) in [("birch", "F7"), ("ash", "L6"), ("cedar", "F6"), ("dale", "A5")] {
+      found(name)
+      _ = send(name, "claim {plot}")
+    }
+
+    _ = hear_descent("ash")
+    expect hear_descent("ash").contains("\n* Season 1 was won by ash, birch, with 5.\n")
+  })
+}
+
+test "a season with no harvest has no winner, and an order during its telling is for the next" {
+  with_seasons(1, () => {
+    found("ash")
+    move_clock(1h)
+    expect receive("ash") == "* The ridge rumbles. Descent 1 begins!"
+    expect receive("ash") == "*   south to F1  [2]"
+    opening = write_bytes("ash", "claim L5\n", 1ms).bytes().utf8_lossy()
+    wait(1s)
+    expect "{opening}{receive("ash")}".trim().ends_with("""
+      * Season 1 had no winner.
+      * Season 2 begins. The land is clear, and a first field is free.
+
+      You claimed L5, for free.
+      The lookout expects 6 grain for you.
+      """)
+    expect send("ash", "seasons") == "Nobody has won a season yet."
+
+    expect hear_descent("ash").contains("Harvest: ash 6 (L5 6).")
+    expect hear_descent("ash").contains("\n* Season 3 had no winner.\n")
+    expect send("ash", "seasons") == "Season 2 was won by ash, with 6."
+    expect send("ash", "status").ends_with("\nSeason 4 has 1 descent left.")
+  })
+}
+
+test "the latest ten seasons that were won are listed, newest first" {
+  with_seasons(1, () => {
+    found("ash")
+    var heard = List<Text>()
+    for _ in 0..12 {
+      plot = forecast_faces().keys().last() else panic("the die always lands")
+      _ = send("ash", "claim {plot}")
+      heard.push(hear_descent("ash").lines().last_items(2)[0].trim_prefix("* "))
+    }
+
+    expect heard[11] == "Season 12 was won by ash, with 4."
+    expect heard[2] == "Season 3 was won by ash, with 3."
+    expect send("ash", "seasons") == heard[2..].reversed().join("\n")
+    expect send("ash", "status").contains(" 0 this season and 35 in all.")
   })
 }
 

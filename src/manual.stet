@@ -15,9 +15,10 @@ pub const commands = """
   level F5              remove a chute or a bank ({leveling_labor} labor)
   dig F5 e, bank H6     give several orders at once, for all or none
   try dig F5 e          see the forecast that orders would give, at no cost
-  status                what you have, and when the die rolls
-  villages              who has harvested most
-  rules                 how the die rolls, and what land costs
+  status                what you have, when the die rolls and the season ends
+  villages              who has harvested most this season, and so would win it
+  seasons               who won the latest seasons. Each began on clear land
+  rules                 how the die rolls, what land costs and how a season ends
   help, quit
   """
 
@@ -50,4 +51,12 @@ pub const rules = """
   LAND below row {rock_rows} can be claimed, for {grain_per_field_held} grain for each field that you hold, or
   twice that if it isn't beside one. A village that gives no order for {descents_until_deserted}
   descents is deserted until its next, and others may claim its fields.
+
+  A SEASON lasts a set number of descents. Once the last has paid, whoever
+  harvested most in the season wins it, however much they spent. Villages that
+  tie each win. If nobody harvested, nobody wins.
+
+  THE NEXT SEASON begins in that instant. All fields, works and grain are gone,
+  everyone has {labor_per_descent} labor, and a first field is free again. Villages keep their
+  wins and their harvests in all. The die and the count toward desertion go on.
   """

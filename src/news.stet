@@ -1,6 +1,7 @@
 // Tells a player what happens on the mountain. Every line of news begins with "* ".
 import ./harvest { Descent, Landing }
 import ./report
+import ./season { Outcome }
 import ./state { Event, State }
 import ./village { Name }
 
@@ -41,6 +42,10 @@ fn story(event: Event, next_descent: Descent, viewer: Name?) -> Story? {
       Story { lines: told }
     }
     :descended(descent) => Story { lines: narrate(descent), is_paced: true }
+    :ended_season(descent, outcome) => Story {
+      lines: narrate(descent) + proclaim(outcome),
+      is_paced: true,
+    }
   }
 }
 
@@ -61,4 +66,11 @@ fn describe(landing: Landing) -> Text {
   if tip.has_crushed_work { line.add("  It crushes the works there.") }
   if tip.struck_bank is some(plot) { line.add("  It smashes the bank on {plot.label()}.") }
   line
+}
+
+fn proclaim(outcome: Outcome) -> List<Text> {
+  [
+    "* {report.verdict(outcome)}",
+    "* Season {outcome.season + 1} begins. The land is clear, and a first field is free.",
+  ]
 }

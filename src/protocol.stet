@@ -13,6 +13,7 @@ pub type Request =
   | forecast
   | status
   | villages
+  | seasons
   | rules
   | help
   | quit
@@ -35,6 +36,7 @@ pub fn parse(line: [u8]) -> Request {
     "forecast" => alone(verb, rest, :forecast)
     "status" => alone(verb, rest, :status)
     "villages" => alone(verb, rest, :villages)
+    "seasons" => alone(verb, rest, :seasons)
     "rules" => alone(verb, rest, :rules)
     "help" => alone(verb, rest, :help)
     "quit" => alone(verb, rest, :quit)

@@ -7,6 +7,7 @@ expect parse("found abcdefghijklmnopq password") fails :bad_name
 expect parse("found abcdefghijklmnop password") == :found("abcdefghijklmnop", "password")
 expect parse("found ash2 password") fails :bad_name
 expect parse("quit now") fails :usage("quit")
+expect parse("seasons 2") fails :usage("seasons")
 expect parse([0xff]) fails :unknown_command
 
 expect parse("Claim f5,claim  M16") == :give([:claim(at("F5")), :claim(at("M16"))])

@@ -4,6 +4,7 @@ import ./grid
 import ./harvest { Descent }
 import ./mountain { Mountain }
 import ./order { Cost, Order }
+import ./season { Outcome }
 import ./state { State }
 import ./village { Name }
 
@@ -31,16 +32,17 @@ pub fn status(state: State, name: Name, now: Moment) -> Text {
 
 // Shows this season's leaders, and the viewer's own village wherever it ranks.
 pub fn ranking(state: State, viewer: Name?) -> Text {
-  var scores = state.villages.all().map(row => (row.key(), row.value().season_harvest()))
+  var scores = state.scores()
   if scores.is_empty() { return "Nobody has founded a village yet." }
-  scores.sort_by_int(((_, harvested)) => -harvested)
+  scores.sort_by_int(score => -score.harvest)
 
   var lines = List<Text>()
-  for index, (name, harvested) in scores {
+  for index, score in scores {
+    name = score.name
     if index >= ranks_shown and viewer != name { continue }
     fields = state.mountain.fields_of(name).size.with_noun("field", "fields")
     remark = if state.is_deserted(name) { ", deserted" } else { "" }
-    lines.push("{index + 1}. {name}: {harvested} harvested, {fields}{remark}")
+    lines.push("{index + 1}. {name}: {score.harvest} harvested, {fields}{remark}")
   }
 
   lines.join("\n")
@@ -124,6 +126,16 @@ fn descents_left(state: State) -> Text {
   number = state.season.number
   last = state.season.last_descent else return "Season {number}'s length hasn't been set yet."
   "Season {number} has {counted(last - state.mountain.descents, "descent")} left."
+}
+
+pub fn verdict(outcome: Outcome) -> Text {
+  if outcome.winners.is_empty() { return "Season {outcome.season} had no winner." }
+  "Season {outcome.season} was won by {outcome.winners.join(", ")}, with {outcome.harvest}."
+}
+
+pub fn seasons(state: State) -> Text {
+  if state.outcomes.is_empty() { return "Nobody has won a season yet." }
+  state.outcomes.map(outcome => verdict(outcome)).join("\n")
 }
 
 // Int.with_noun would put a comma in 1000, which no other number in the game has.

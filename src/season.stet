@@ -1,5 +1,6 @@
 // The game is played in seasons, each of which lasts a set number of descents.
 import server/store
+import ./village { Name }
 
 pub type Length = Int where 1 <= it <= 10_000, "has to be from 1 to 10000"
 
@@ -9,3 +10,18 @@ pub data Season {
 }
 
 pub Season is store.Row
+
+// What a village has harvested in one season.
+pub data Score { name: Name, harvest: Int }
+
+// How a season ended. Each of its winners had that harvest.
+pub data Outcome { season: Size, winners: List<Name>, harvest: Int }
+
+pub Outcome is store.Row
+
+// The winners are in the same order as their scores.
+pub fn Season.outcome(self, scores: [Score]) -> Outcome {
+  best = scores.max_by(score => score.harvest)?.harvest else 0
+  leaders = scores.filter(score => score.harvest == best and best > 0)
+  Outcome { season: @number, winners: leaders.map(score => score.name), harvest: best }
+}

@@ -10,19 +10,26 @@ import ./mountain { Mountain }
 import ./order { Cost, labor_to_build, leveling_labor, Order }
 import ./plan { are_allowed, empty_plan, plan_for }
 import ./refusal { Refusal }
-import ./season { Season }
+import ./season { Outcome, Score, Season }
 import ./village { has_gained, has_paid, Name, Village }
 
 const max_villages = 10_000
 const events_kept = 100  // A client that falls further behind than this misses the oldest.
+const outcomes_kept = 10
 
-pub type Event = founded(Name) | worked(Name, List<Order>) | descended(Descent)
+// A season's last descent and its outcome are one event, since more news cuts a telling short.
+pub type Event =
+  | founded(Name)
+  | worked(Name, List<Order>)
+  | descended(Descent)
+  | ended_season(Descent, Outcome)
 
 pub type State {
   pub readonly villages: store.Table<Name, Village> = store.Table(max_rows: max_villages),
   pub readonly mountain: Mountain = Mountain.new(),
   pub readonly next_descent_at: Moment? = none,  // This is none until the server first starts.
   pub readonly season: Season = Season {},
+  pub readonly outcomes: List<Outcome> = [],  // The latest that had a winner, newest first.
   events: store.Table<Int, Event> = store.Table(),
   pub readonly event_count: Size = 0,
 }
@@ -228,8 +235,11 @@ pub fn State.keep_time(edit self, now: Moment, interval: Duration, length: seaso
   if not @needs_new_time(now, interval) { return }
   if @next_descent_at is some(due) and now >= due {
     descent = @descend()
-    if @season.last_descent == descent.number { @end_season(length) }
-    @announce(:descended(descent))
+    if @season.last_descent == descent.number {
+      @announce(:ended_season(descent, @end_season(length)))
+    } else {
+      @announce(:descended(descent))
+    }
   }
 
   @next_descent_at = now + interval
@@ -261,7 +271,18 @@ fn State.descend(edit self) -> Descent {
 
 // ## Seasons
 
-fn State.end_season(edit self, next_length: season.Length) {
+// Returns every village's score for this season, in order of name.
+pub fn State.scores(self) -> List<Score> {
+  @villages.all().map(row => Score { name: row.key(), harvest: row.value().season_harvest() })
+}
+
+fn State.end_season(edit self, next_length: season.Length) -> Outcome {
+  outcome = @season.outcome(@scores())
+  if not outcome.winners.is_empty() {
+    @outcomes.insert(0, outcome)
+    @outcomes.truncate(outcomes_kept)
+  }
+
   for name, was in @villages.all().to_map() {
     var village = was
     village.end_season()
@@ -272,6 +293,7 @@ fn State.end_season(edit self, next_length: season.Length) {
 
   @mountain.clear()
   @season = Season { number: @season.number + 1, last_descent: @mountain.descents + next_length }
+  outcome
 }
 
 // ## Events
@@ -288,7 +310,7 @@ pub fn State.event(self, number: Size) -> Event? { @events.get(number) }
 // Returns the descent that followed the first `seen` events, or the forecast if it's yet to come.
 pub fn State.descent_after(self, seen: Size) -> Descent {
   for row in @events.all().from(seen) {
-    if row.value() is :descended(descent) { return descent }
+    if row.value() is :descended(descent) | :ended_season(descent, _) { return descent }
   }
 
   @mountain.forecast()

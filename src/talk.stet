@@ -157,6 +157,7 @@ fn Session.carry_out(edit self, connection: listener.Connection, request: Reques
     :forecast => report.forecast(database.state(), @village, Clock.now())
     :status => @status()
     :villages => report.ranking(database.state(), @village)
+    :seasons => report.seasons(database.state())
     :rules => manual.rules
     :help => manual.commands
     :quit => {
