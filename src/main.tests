@@ -923,6 +923,7 @@ test "a season's last descent pays, and then the land and the grain are gone" {
     expect send("birch", "status") == """
       You have 0 grain and 8 labor, and have harvested 0 this season and 5 in all.
       Your fields: none yet. The first is free, as in: claim F8
+      In season 1 you harvested 5, for place 2.
       The die rolls in 59:59.
       Season 2 has 2 descents left.
       """
@@ -938,7 +939,8 @@ test "in the next season a first field is free again, and the die carries on" {
     expect send("ash", "claim H6").starts_with("You claimed H6, for free.")
 
     expect hear_descent("ash").contains("Descent 3 begins!\n*   south to C1  [6]\n")
-    expect send("ash", "villages") == "1. birch: 6 harvested, 1 field\n2. ash: 0 harvested, 1 field"
+    expect send("ash", "villages")
+      == "1. birch: 6 harvested, 1 field\n2. ash: 0 harvested, 1 field, 1 win"
 
     expect hear_descent("ash").contains("Harvest: ash 4 (H6 4).")
     expect send("ash", "status").contains(" 0 this season and 10 in all.")
@@ -974,6 +976,18 @@ test "villages that tie each win, counting the last descent" {
 
     _ = hear_descent("ash")
     expect hear_descent("ash").contains("\n* Season 1 was won by ash, birch, with 5.\n")
+    expect send("ash", "villages") == """
+      1. ash: 0 harvested, 0 fields, 1 win
+      2. birch: 0 harvested, 0 fields, 1 win
+      3. cedar: 0 harvested, 0 fields
+      4. dale: 0 harvested, 0 fields
+      """
+    for name in ["ash", "birch"] {
+      expect send(name, "status").contains("\nIn season 1 you harvested 5, for place 1.\n")
+    }
+
+    expect send("cedar", "status").contains("\nIn season 1 you harvested 1, for place 3.\n")
+    expect not send("dale", "status").contains("In season")
   })
 }
 
@@ -997,6 +1011,7 @@ test "a season with no harvest has no winner, and an order during its telling is
     expect hear_descent("ash").contains("Harvest: ash 6 (L5 6).")
     expect hear_descent("ash").contains("\n* Season 3 had no winner.\n")
     expect send("ash", "seasons") == "Season 2 was won by ash, with 6."
+    expect send("ash", "status").contains("\nIn season 2 you harvested 6, for place 1.\n")
     expect send("ash", "status").ends_with("\nSeason 4 has 1 descent left.")
   })
 }
@@ -1015,6 +1030,7 @@ test "the latest ten seasons that were won are listed, newest first" {
     expect heard[2] == "Season 3 was won by ash, with 3."
     expect send("ash", "seasons") == heard[2..].reversed().join("\n")
     expect send("ash", "status").contains(" 0 this season and 35 in all.")
+    expect send("ash", "villages") == "1. ash: 0 harvested, 0 fields, 12 wins"
   })
 }
 
@@ -1028,14 +1044,20 @@ data Books {
   harvested: Int = 0,
   season_harvest: Int = 0,
   fields: List<Text> = [],
+  placing: Text = "",
 }
 
 fn Books.check(self) {
-  fields = if @fields.is_empty() { "none yet." } else { "{@fields.join(" ")}\n" }
+  fields = if @fields.is_empty() {
+    "none yet. The first is free, as in: claim F8"
+  } else {
+    @fields.join(" ")
+  }
+
   expect send(@name, "status").starts_with(
     "You have {@grain} grain and {@labor} labor, "
       + "and have harvested {@season_harvest} this season and {@harvested} in all.\n"
-      + "Your fields: {fields}"
+      + "Your fields: {fields}\n{@placing}The die rolls in "
   )
 }
 
@@ -1094,9 +1116,16 @@ fn Books.play(edit self, edit rng: random.Rng) {
   @labor -= amount_of("labor", receipt)
 }
 
-fn close_books(edit players: [Books]) {
+fn close_books(edit players: [Books], number: Int) {
+  harvests = players.map(books => books.season_harvest)
   for edit books in players {
-    books = Books { name: books.name, harvested: books.harvested }
+    harvest = books.season_harvest
+    place = 1 + harvests.count(other => other > harvest)
+    if harvest > 0 {
+      books.placing = "In season {number} you harvested {harvest}, for place {place}.\n"
+    }
+
+    books = Books { name: books.name, harvested: books.harvested, placing: books.placing }
   }
 }
 
@@ -1132,7 +1161,7 @@ test "over several descents and a power failure, players get just what they were
         books.labor = 8
       }
 
-      if (round + 1) % length == 0 { close_books(edit players) }
+      if (round + 1) % length == 0 { close_books(edit players, (round + 1) / length) }
       for books in players { books.check() }
     }
   })

@@ -22,9 +22,15 @@ pub fn status(state: State, name: Name, now: Moment) -> Text {
     fields.join(" ")
   }
 
+  record = if village.placing is some(placing) {
+    "\nIn season {placing.season} you harvested {placing.harvest}, for place {placing.place}."
+  } else {
+    ""
+  }
+
   """
     You have {village.grain} grain and {labor} labor, and have harvested {village.season_harvest()} this season and {village.harvested} in all.
-    Your fields: {holdings}
+    Your fields: {holdings}{record}
     {countdown(state, now)}
     {descents_left(state)}
     """
@@ -41,8 +47,11 @@ pub fn ranking(state: State, viewer: Name?) -> Text {
     name = score.name
     if index >= ranks_shown and viewer != name { continue }
     fields = state.mountain.fields_of(name).size.with_noun("field", "fields")
-    remark = if state.is_deserted(name) { ", deserted" } else { "" }
-    lines.push("{index + 1}. {name}: {score.harvest} harvested, {fields}{remark}")
+    wins = state.village(name).wins
+    var line = "{index + 1}. {name}: {score.harvest} harvested, {fields}"
+    if wins > 0 { line.add(", {counted(wins, "win")}") }
+    if state.is_deserted(name) { line.add(", deserted") }
+    lines.push(line)
   }
 
   lines.join("\n")

@@ -51,6 +51,17 @@ test "the ranking says which villages are deserted" {
     == "1. ash: 0 harvested, 0 fields, deserted\n2. elm: 0 harvested, 0 fields"
 }
 
+test "the ranking shows wins between the fields and desertion" {
+  var state = two_villages()
+  for line in ["claim F8", "claim L6"] {
+    _ = state.give_orders("elm", orders_in(line))
+    let_die_roll(edit state, 1)
+  }
+
+  for _ in 0..1_000 { let_die_roll(edit state, 1) }
+  expect ranking(state, none).lines()[1] == "2. elm: 0 harvested, 0 fields, 2 wins, deserted"
+}
+
 expect ranking(State.new(), none) == "Nobody has founded a village yet."
 
 // ## Orders

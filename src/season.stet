@@ -25,3 +25,8 @@ pub fn Season.outcome(self, scores: [Score]) -> Outcome {
   leaders = scores.filter(score => score.harvest == best and best > 0)
   Outcome { season: @number, winners: leaders.map(score => score.name), harvest: best }
 }
+
+// `harvests` has every village's, from least to most.
+pub fn place(harvest: Int, harvests: [Int]) -> Int {
+  1 + harvests.size - harvests.partition_point(other => other <= harvest)
+}

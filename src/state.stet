@@ -277,15 +277,17 @@ pub fn State.scores(self) -> List<Score> {
 }
 
 fn State.end_season(edit self, next_length: season.Length) -> Outcome {
-  outcome = @season.outcome(@scores())
+  scores = @scores()
+  outcome = @season.outcome(scores)
   if not outcome.winners.is_empty() {
     @outcomes.insert(0, outcome)
     @outcomes.truncate(outcomes_kept)
   }
 
+  harvests = scores.map(score => score.harvest).sorted()
   for name, was in @villages.all().to_map() {
     var village = was
-    village.end_season()
+    village.end_season(@season.number, season.place(was.season_harvest(), harvests))
 
     // Most villages of a large game have harvested nothing, and needn't be saved again.
     if village != was { @villages.put(name, village) }

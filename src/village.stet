@@ -15,12 +15,17 @@ pub type Labor = Int where 0 <= it <= labor_per_descent
 // Everyone sees a name, so it holds nothing that could pass for other output.
 pub type Name = Text where 1 <= it.size <= max_name_size and it.bytes.all(byte => byte is 'a'..='z')
 
+// How a village did in a season that has ended.
+pub data Placing { season: Size, harvest: Int, place: Int }
+
 pub type Village {
   password_hash: Text,
   pub readonly grain: Size = 0,
-  pub readonly harvested: Size = 0,  // This is for all seasons, and spending doesn't lower it.
-  harvested_earlier: Size = 0,  // The part of that from seasons that have ended.
-  last_worked: Size,  // The number of descents that came before its latest order.
+  pub readonly harvested: Size = 0,  // This is for all seasons, whatever it has spent.
+  harvested_earlier: Size = 0,       // The part of that from seasons that have ended.
+  pub readonly wins: Size = 0,
+  pub readonly placing: Placing? = none,  // This is for the latest in which it harvested.
+  last_worked: Size,                      // The number of descents before its latest order.
   labor_left: Labor = labor_per_descent,  // What it had after that order.
 }
 
@@ -93,7 +98,13 @@ pub spec fn has_gained(before: Village, after: Village?, grain: Int) -> Bool {
 }
 
 // The season's last descent has already restored its labor.
-pub fn Village.end_season(edit self) {
+pub fn Village.end_season(edit self, season: Size, place: Int) {
+  harvest = @season_harvest()
+  if harvest > 0 {
+    @placing = Placing { season, harvest, place }
+    if place == 1 { @wins += 1 }
+  }
+
   @grain = 0
   @harvested_earlier = @harvested
 }
