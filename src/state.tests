@@ -118,6 +118,17 @@ test "the count toward desertion carries on through seasons" {
   expect state.is_deserted("ash")
 }
 
+test "a descent that's overdue in a game from before seasons is the first of season 1" {
+  var state = two_villages()
+  _ = state.order("ash", "claim F8")
+  _ = state.descend()
+  state.next_descent_at = Moment.epoch()
+
+  state.keep_time(Moment.epoch() + 24h, 3m, 1)
+  expect state.outcomes == [Outcome { season: 1, winners: ["ash"], harvest: 6 }]
+  expect state.season == Season { number: 2, last_descent: 3 }
+}
+
 // ## Events
 
 test "only the latest events are kept" {
