@@ -2,7 +2,7 @@
 import random
 import tasks
 import server/scenarios {
-  checkpoint, close, host, main_host, move_clock, power_loss, run_command, send_sigterm,
+  checkpoint, close, host, kill, main_host, move_clock, power_loss, run_command, send_sigterm,
   set_disk_fault, start, wait, write_bytes,
 }
 
@@ -1031,6 +1031,69 @@ test "the latest ten seasons that were won are listed, newest first" {
     expect send("ash", "seasons") == heard[2..].reversed().join("\n")
     expect send("ash", "status").contains(" 0 this season and 35 in all.")
     expect send("ash", "villages") == "1. ash: 0 harvested, 0 fields, 12 wins"
+  })
+}
+
+// Expects what play_until_last_descent's game has once its first season has ended.
+fn expect_one_ending() {
+  for (name, harvest, place) in [("ash", 6, 1), ("birch", 5, 2)] {
+    status = status_after_login(name)
+    expect status.ends_with("\nSeason 2 has 2 descents left.") and status.contains("""
+      You have 0 grain and 8 labor, and have harvested 0 this season and {harvest} in all.
+      Your fields: none yet. The first is free, as in: claim F8
+      In season 1 you harvested {harvest}, for place {place}.
+      """)
+  }
+
+  expect send("ash again", "seasons") == "Season 1 was won by ash, with 6."
+  expect send("ash again", "villages")
+    == "1. ash: 0 harvested, 0 fields, 1 win\n2. birch: 0 harvested, 0 fields"
+}
+
+test "whenever the server is killed near a season's last descent, the season ends once" {
+  set_time_limit(120s)
+  with_seasons(2, () => {
+    play_until_last_descent()
+    set_disk_fault(:slow(200ms), optional: true)
+    move_clock(1h)
+    wait(100ms * each(0..8))
+    if each(true, false) { kill() } else { power_loss() }
+    set_disk_fault(:ok)
+    start([])
+    wait(2s)
+    expect_one_ending()
+  })
+}
+
+test "whatever fails during a season's last descent, the season ends once" {
+  set_time_limit(120s)
+  with_seasons(2, () => {
+    play_until_last_descent()
+    move_clock(1h - 3s)
+    simulate(() => wait(3s))
+    wait(6s)
+    expect_one_ending()
+  })
+}
+
+test "a claim that races a season's end is wholly in that season or in the next" {
+  with_seasons(1, () => {
+    for name in ["ash", "elm"] { found(name) }
+    set_disk_fault(:slow(200ms))
+    move_clock(1h)
+    wait(50ms * each(0..6))
+    _ = simulate(
+      only: [],
+      () => tasks.all(() => send("ash", "claim F8"), () => send("elm", "claim F7")),
+    )
+    wait(2s)
+
+    for (name, plot, face) in [("ash", "F8", 6), ("elm", "F7", 5)] {
+      status = status_after_login(name)
+      came_first = status.contains(" 0 this season and {face} in all.\nYour fields: none yet.")
+      came_after = status.contains(" 0 this season and 0 in all.\nYour fields: {plot}\n")
+      expect status.contains("You have 0 grain") and (came_first or came_after)
+    }
   })
 }
 

@@ -1,5 +1,6 @@
 import ./chart
 import ./fixtures { let_die_roll, orders_in, two_villages }
+import ./village { Placing }
 
 // As in the store, the orders edit a draft, which is kept only if they succeed.
 fn State.order(edit self, name: Name, line: Str) -> Cost {
@@ -127,6 +128,48 @@ test "a descent that's overdue in a game from before seasons is the first of sea
   state.keep_time(Moment.epoch() + 24h, 3m, 1)
   expect state.outcomes == [Outcome { season: 1, winners: ["ash"], harvest: 6 }]
   expect state.season == Season { number: 2, last_descent: 3 }
+}
+
+fn numbered_name(number: Int) -> Name {
+  Name.of(number.zero_pad(4).bytes.map(digit => digit - '0' + 'a').utf8_lossy())
+    else panic("that isn't a name")
+}
+
+// Ends a season in which villages harvested these amounts, and checks it the slow way.
+fn check_season(harvests: [u8]) {
+  var state = State.new()
+  for number, harvest in reverse harvests {
+    var village = Village("hash", 0)
+    for _ in 0..harvest { village.gather(1) }
+    state.villages.insert(numbered_name(number), village)
+  }
+
+  let_die_roll(edit state, 1)
+  var winners = List<Name>(), places = Map<u8, Int>()
+  for number, harvest in harvests {
+    place = places.get_or_insert_by(harvest, () => 1 + harvests.count(other => other > harvest))
+    has_won = harvest > 0 and place == 1
+    if has_won { winners.push(numbered_name(number)) }
+
+    village = state.village(numbered_name(number))
+    expect village.grain == 0 and village.season_harvest() == 0 and village.harvested == harvest
+    expect village.wins == Int(has_won)
+    expect village.placing == if harvest > 0 { Placing { season: 1, harvest, place } } else { none }
+  }
+
+  best = harvests.max() else 0
+  expect state.outcomes.first()
+    == if best > 0 { Outcome { season: 1, winners, harvest: best } } else { none }
+}
+
+test "winners and places follow from the harvests, whatever the ties" (harvests: List<u8>) {
+  check_season(harvests)
+  check_season(harvests.map(harvest => harvest % 4))
+}
+
+test "a season ends for 10,000 villages, even if all of them tie" {
+  check_season(List.filled_by(10_000, number => u8(number * 37 % 101)))
+  check_season(List.filled(10_000, u8(3)))
 }
 
 // ## Events
