@@ -14,13 +14,78 @@ spec fn has_descended(before: State, after: State) -> Bool {
   }
 }
 
+// The die has rolled and paid as in any descent. Then the winners were announced and recorded, and
+// the next season began on clear land.
+spec fn has_ended_season(before: State, after: State) -> Bool {
+  some(:ended_season(descent, outcome)) = after.events.get(before.event_count) else return false
+  forecast = before.mountain.forecast()
+  descent == forecast
+    and mountain.rolls_and_pays(before.mountain, forecast, after.mountain)
+    and is_settled(before, forecast.landings, outcome, after)
+}
+
+// `unpaid` is the landings that count toward the season, but that `before` hasn't paid yet.
+spec fn is_settled(
+  before: State,
+  unpaid: [harvest.Landing],
+  outcome: Outcome,
+  after: State,
+) -> Bool {
+  is_listed = if outcome.winners.is_empty() {
+    outcome.harvest <= 0 and after.outcomes == before.outcomes
+  } else {
+    after.outcomes == ([outcome] + before.outcomes).first_items(10)
+  }
+
+  is_listed
+    and outcome.season == before.season.number
+    and after.season.number == before.season.number + 1
+    and after.mountain.fields.is_empty()
+    and after.mountain.works.is_empty()
+    and every name: Name {
+      has_won = outcome.winners.has(name)
+      if before.villages.get(name) is some(was) {
+        total = was.season_harvest() + harvest.yield_for(name, unpaid)
+        total <= outcome.harvest
+          and has_won == (total == outcome.harvest and total > 0)
+          and has_finished(was, after.villages.get(name), outcome.season, total, has_won)
+      } else {
+        not has_won and not after.villages.has(name)
+      }
+    }
+}
+
+// A season ends only with a descent. Once its last is set, that never moves, and does end it.
+spec fn ends_season_on_time(before: State, after: State) -> Bool {
+  has_rolled = after.mountain.descents != before.mountain.descents
+  has_ended = after.season.number != before.season.number
+  last = before.season.last_descent else return has_rolled or not has_ended
+  if has_rolled and after.mountain.descents == last {
+    has_ended
+  } else {
+    after.season == before.season
+  }
+}
+
+// Nothing gives one village a better start than another.
+spec fn State.is_level(self) -> Bool {
+  @mountain.works.is_empty() and every name: Name {
+    if @villages.get(name) is some(village) {
+      village.grain == 0
+        and village.labor(@mountain.descents) == 8
+        and village.season_harvest() == 0
+        and @mountain.field_count(name) == 0
+    }
+  }
+}
+
 spec fn die_has_waited(before: State, after: State) -> Bool {
   after.mountain.die == before.mountain.die and after.mountain.gate() == before.mountain.gate()
 }
 
 // Between descents, a change is just the one founding or the one village's orders that it
-// announces. If it announces nothing, it can only set the time of the first descent, or bring the
-// next forward.
+// announces. If it announces nothing, it can only set the first season's length and the time of the
+// first descent, or bring the next forward.
 spec fn is_as_announced(before: State, after: State) -> Bool {
   if after.event_count == before.event_count {
     return identical(after.mountain, before.mountain)
@@ -64,13 +129,13 @@ spec fn keeps_villages_but(changed: Name?, before: State, after: State) -> Bool 
   }
 }
 
-// Grain, score and labor come only from a descent, apart from a new village's first labor.
+// Grain, score, wins and labor come only from a descent, apart from a new village's first labor.
 spec fn nobody_has_gained(before: State, after: State) -> Bool {
   descents = before.mountain.descents
   every name: Name {
     match (before.villages.get(name), after.villages.get(name)) {
       (some(was), some(now)) => now.grain <= was.grain
-        and now.harvested == was.harvested
+        and has_same_record(was, now)
         and now.labor(descents) <= was.labor(descents)
       (some(_), none) => false
       (none, some(now)) => now.is_new(descents)
@@ -107,13 +172,15 @@ spec fn keeps_passwords(before: State, after: State) -> Bool {
 }
 
 // Each field has a village to pay. Each village will have 8 labor after any later descent, and will
-// be deserted within 1,000 of them unless it gives an order.
+// be deserted within 1,000 of them unless it gives an order. The season's last descent is yet to
+// come.
 spec fn State.is_valid(self) -> Bool {
   has_owners = every plot: Plot {
     if @mountain.fields.get(plot) is some(owner) { @villages.has(owner) }
   }
 
-  has_owners and every name: Name {
+  has_time_left = if @season.last_descent is some(last) { last > @mountain.descents }
+  has_owners and has_time_left and every name: Name {
     every later: Size {
       if @villages.get(name) is some(village) and later > @mountain.descents {
         village.labor(later) == 8

@@ -89,13 +89,18 @@ pub fn Mountain.gate(self) -> Column {
 // All the rules of a descent, and the mountain that it leaves.
 pub spec fn is_descent(before: Mountain, descent: Descent, after: Mountain) -> Bool {
   tips = descent.landings.map(landing => landing.tip)
-  steering.is_route(tips, before.works, before.gate())
+  rolls_and_pays(before, descent, after)
     and route.crushes_what_it_meets(tips, before.works, after.works)
+    and identical(after.fields, before.fields)
+}
+
+// The rules that hold even of a descent after which the mountain is cleared.
+pub spec fn rolls_and_pays(before: Mountain, descent: Descent, after: Mountain) -> Bool {
+  steering.is_route(descent.landings.map(landing => landing.tip), before.works, before.gate())
     and harvest.rolls_from(before.die, descent.landings)
     and descent.landings.last()?.die == after.die
     and harvest.pays_first_touches(before.fields, descent.landings)
     and harvest.pays_no_field_twice(descent.landings)
-    and identical(after.fields, before.fields)
     and after.descents == before.descents + 1
     and descent.number == after.descents
 }

@@ -21,12 +21,22 @@ pub Outcome is store.Row
 
 // The winners are in the same order as their scores.
 pub fn Season.outcome(self, scores: [Score]) -> Outcome {
+  claim every score in scores { score.harvest <= result.harvest }
+  claim result.winners.is_empty() == (result.harvest <= 0)
+  claim every name: Name {
+    result.winners.has(name)
+      == (result.harvest > 0 and scores.has(Score { name, harvest: result.harvest }))
+  }
+
   best = scores.max_by(score => score.harvest)?.harvest else 0
   leaders = scores.filter(score => score.harvest == best and best > 0)
   Outcome { season: @number, winners: leaders.map(score => score.name), harvest: best }
 }
 
-// `harvests` has every village's, from least to most.
+// `harvests` has every village's.
 pub fn place(harvest: Int, harvests: [Int]) -> Int {
+  proved require harvests.is_sorted()
+  claim result == 1 + harvests.count(other => other > harvest)
+
   1 + harvests.size - harvests.partition_point(other => other <= harvest)
 }

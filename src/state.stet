@@ -11,7 +11,7 @@ import ./order { Cost, labor_to_build, leveling_labor, Order }
 import ./plan { are_allowed, empty_plan, plan_for }
 import ./refusal { Refusal }
 import ./season { Outcome, Score, Season }
-import ./village { has_gained, has_paid, Name, Village }
+import ./village { has_finished, has_gained, has_paid, has_same_record, Name, Village }
 
 const max_villages = 10_000
 const events_kept = 100  // A client that falls further behind than this misses the oldest.
@@ -42,14 +42,23 @@ pub State is saved_state.Stored {
     proved require if after.mountain.descents == before.mountain.descents {
       die_has_waited(before, after) and nobody_has_gained(before, after)
     } else {
-      has_descended(before, after) and before.next_descent_at is some(due) and due <= tx.now
+      before.next_descent_at is some(due) and due <= tx.now
+    }
+
+    proved require ends_season_on_time(before, after)
+    proved require if after.season.number == before.season.number {
+      keeps_players_fields(before, after)
+        and after.outcomes == before.outcomes
+        and (after.mountain.descents == before.mountain.descents or has_descended(before, after))
+    } else {
+      has_ended_season(before, after) and if before.is_valid() { after.is_level() }
     }
 
     proved require if after.mountain.descents == before.mountain.descents {
       is_as_announced(before, after)
     }
 
-    proved require keeps_players_fields(before, after) and keeps_passwords(before, after)
+    proved require keeps_passwords(before, after)
     proved require if before.is_valid() { after.is_valid() and hastens_no_desertion(before, after) }
   }
 }
@@ -214,22 +223,42 @@ pub spec fn State.next_descent_as_of(self, now: Moment, interval: Duration) -> M
   }
 }
 
+spec fn State.last_descent_given(self, length: Int) -> Int {
+  if @season.last_descent is some(last) { last } else { @mountain.descents + length }
+}
+
+// A season that begins has that many descents, and one that's under way keeps its own.
+pub spec fn counts_off_seasons(before: State, after: State, length: Int) -> Bool {
+  last = before.last_descent_given(length)
+  next = after.season.last_descent else return false
+  if before.mountain.descents < after.mountain.descents == last {
+    after.season.number == before.season.number + 1 and next == last + length
+  } else {
+    after.season.number == before.season.number and next == last
+  }
+}
+
 // Descents that were missed while the server was down aren't made up. `length` is for a season that
 // begins now.
 pub fn State.keep_time(edit self, now: Moment, interval: Duration, length: season.Length) {
   spec is_due = old @next_descent_at is some(time) and now >= time
+  spec last = (old self).last_descent_given(length)
+  spec is_last = is_due and old @mountain.descents + 1 == last
 
   // The die rolls just when it's due, and the descent that's announced is the one that was
   // forecast.
-  claim if is_due {
+  claim if is_last {
+    has_ended_season(old self, self) and @event_count == old @event_count + 1
+  } else if is_due {
     has_descended(old self, self)
       and @event_count == old @event_count + 1
       and @events.get(old @event_count) == :descended((old @mountain).forecast())
   } else {
-    identical(self, State { ..old self, next_descent_at: @next_descent_at })
+    identical(self, State { ..old self, next_descent_at: @next_descent_at, season: @season })
   }
 
   claim @next_descent_at == (old self).next_descent_as_of(now, interval)
+  claim counts_off_seasons(old self, self, length)
 
   if @season.last_descent is none { @season.last_descent = @mountain.descents + length }
   if not @needs_new_time(now, interval) { return }
@@ -273,10 +302,19 @@ fn State.descend(edit self) -> Descent {
 
 // Returns every village's score for this season, in order of name.
 pub fn State.scores(self) -> List<Score> {
+  claim every score in result { @villages.get(score.name)?.season_harvest() == score.harvest }
+  claim every name: Name {
+    if @villages.has(name) {
+      any score in result { score.name == name }
+    }
+  }
+
   @villages.all().map(row => Score { name: row.key(), harvest: row.value().season_harvest() })
 }
 
 fn State.end_season(edit self, next_length: season.Length) -> Outcome {
+  claim is_settled(old self, [], result, self)
+
   scores = @scores()
   outcome = @season.outcome(scores)
   if not outcome.winners.is_empty() {
@@ -285,9 +323,32 @@ fn State.end_season(edit self, next_length: season.Length) -> Outcome {
   }
 
   harvests = scores.map(score => score.harvest).sorted()
-  for name, was in @villages.all().to_map() {
+  entrants = @villages.all().to_map()
+  for name, was in entrants {
+    invariant every other: Name {
+      if (old @villages).get(other) is some(before) and not _rest.has(other) {
+        has_finished(
+          before,
+          @villages.get(other),
+          @season.number,
+          before.season_harvest(),
+          outcome.winners.has(other),
+        )
+      } else {
+        @villages.get(other) == (old @villages).get(other)
+      }
+    }
+
+    harvest = was.season_harvest()
+    place = season.place(harvest, harvests)
+    prove scores.has(Score { name, harvest })
+    prove harvest <= outcome.harvest
+    prove every other in harvests { other <= outcome.harvest }
+    prove if outcome.harvest > 0 { harvests.has(outcome.harvest) }
+    prove outcome.winners.has(name) == (harvest > 0 and place == 1)
+
     var village = was
-    village.end_season(@season.number, season.place(was.season_harvest(), harvests))
+    village.end_season(@season.number, place)
 
     // Most villages of a large game have harvested nothing, and needn't be saved again.
     if village != was { @villages.put(name, village) }

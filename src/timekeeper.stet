@@ -3,7 +3,7 @@ import tasks
 import server/rules
 import server/saved_state
 import ./season
-import ./state { database, State }
+import ./state { counts_off_seasons, database, State }
 
 // Looking often, and not sleeping until the descent, copes with a clock that's set or a machine
 // that's suspended.
@@ -38,8 +38,9 @@ fn save_time(interval: Duration, length: season.Length) {
   claim if succeeds { State.keep_time called }
 
   database.change(rules.no_caller(), (state, tx) => {
-    // State.rules doesn't know the interval, so it can't say this of the time that's saved.
+    // State.rules doesn't know the interval or the length, so it can't say these of what's saved.
     claim state.next_descent_at == (old state).next_descent_as_of(tx.now, interval)
+    claim counts_off_seasons(old state, state, length)
 
     state.keep_time(tx.now, interval, length)
   })

@@ -38,7 +38,13 @@ pub fn Village.new(password_hash: Str, descents: Size) -> Village {
 }
 
 pub spec fn Village.is_new(self, descents: Size) -> Bool {
-  @grain == 0 and @harvested == 0 and @labor(descents) == 8 and @has_just_worked(descents)
+  @grain == 0
+    and @harvested == 0
+    and @season_harvest() == 0
+    and @wins == 0
+    and @placing is none
+    and @labor(descents) == 8
+    and @has_just_worked(descents)
 }
 
 // It has 8 labor after any later descent, and its fields are safe for a thousand of them.
@@ -79,9 +85,16 @@ pub fn Village.pay(edit self, cost: Cost, descents: Size) {
 pub spec fn has_paid(before: Village, after: Village, cost: Cost, descents: Size) -> Bool {
   after.grain == before.grain - cost.grain
     and after.labor(descents) == before.labor(descents) - cost.labor
-    and after.harvested == before.harvested
+    and has_same_record(before, after)
     and after.password_hash == before.password_hash
     and after.has_just_worked(descents)
+}
+
+pub spec fn has_same_record(before: Village, after: Village) -> Bool {
+  after.harvested == before.harvested
+    and after.harvested_earlier == before.harvested_earlier
+    and after.wins == before.wins
+    and after.placing == before.placing
 }
 
 pub fn Village.gather(edit self, face: Face) {
@@ -107,4 +120,32 @@ pub fn Village.end_season(edit self, season: Size, place: Int) {
 
   @grain = 0
   @harvested_earlier = @harvested
+}
+
+// It finished that season with that harvest, and has nothing of it left but the record.
+pub spec fn has_finished(
+  before: Village,
+  after: Village?,
+  season: Int,
+  harvest: Int,
+  has_won: Bool,
+) -> Bool {
+  now = after else return false
+  is_placed = if harvest > 0 {
+    now.placing is some(placing)
+      and placing.season == season
+      and placing.harvest == harvest
+      and (placing.place == 1) == has_won
+  } else {
+    now.placing == before.placing
+  }
+
+  is_placed
+    and now.wins == before.wins + Int(has_won)
+    and now.grain == 0
+    and now.harvested == before.harvested_earlier + harvest
+    and now.harvested_earlier == now.harvested
+    and now.password_hash == before.password_hash
+    and now.last_worked == before.last_worked
+    and now.labor_left == before.labor_left
 }
