@@ -1,13 +1,13 @@
 # The Mountain Die
 
-A territory game on a TCP server. Every three minutes, a die the size of a barn tips its way down a mountain, and each field that it touches yields the face pressed into it. Villages dig chutes and raise banks to bring it their way with the six down, and spend the grain on more land.
+A territory game on a TCP server. Every three minutes, a die the size of a barn tips its way down a mountain, and each field that it touches yields the face pressed into it. Villages dig chutes and raise banks to bring it their way with the six down, and spend the grain on more land. Whoever harvests most in a season wins it, and the next begins on clear land.
 
 ## Running it
 
     stet build
     tmp/main --listen 127.0.0.1:7777
 
-`--every 30s` changes the time between descents. The game is saved in `data`, or in the folder that `--data` names. Passwords are stored as hashes, but travel unencrypted.
+`--every 30s` changes the time between descents. `--season 20` changes the descents in a season from 100, and takes 1 to 10,000. A season that's under way keeps the length that it began with. The game is saved in `data`, or in the folder that `--data` names. Passwords are stored as hashes, but travel unencrypted.
 
 One address may found 5 villages in any 24 hours, and a refused founding doesn't count. `--foundings 30` changes that number, as for a classroom, and takes 1 to 1,000. Whatever it is, an address gets 60 tries in an hour.
 
@@ -41,6 +41,20 @@ You have 8 labor for each descent, and it pays to keep some back, since a rival 
 
 Each reply ends with an empty line. A refusal begins with `No:`, and a fault in the server with `Error:`. Lines that begin with `* ` are news: rivals' orders, and each descent, tip by tip.
 
+## Seasons
+
+`status`, `forecast` and `try` say how many descents the season has left, counting the coming one. The last rolls and pays as any other. In that same instant:
+
+- Whoever harvested most in the season wins it, however much they spent. Villages that tie each win. If nobody harvested, nobody wins.
+- All fields, works and grain are gone. Everyone has 8 labor, and a first field is free again.
+- The next season begins, so an order given during the telling belongs to it.
+
+Villages keep their names, passwords, wins and harvests in all, and stay signed in. The die, its entry column, the descents' numbers and timing, and the count toward desertion all carry on.
+
+`villages` ranks by this season's harvest, and shows wins. `seasons` gives the results of the latest ten seasons that had a winner. `status` gives your place in the latest finished season in which you harvested, which is 1 more than the number of villages that harvested more.
+
+A game that was saved before there were seasons opens in season 1, with all that it had and a whole season's descents left. Its harvests so far count toward that season. The older server can't open it after that.
+
 ## What's proved
 
 The die (src/die.stet, src/steering.stet and `is_descent` in src/mountain.stet):
@@ -54,10 +68,14 @@ The die (src/die.stet, src/steering.stet and `is_descent` in src/mountain.stet):
 Every change that the server saves, including any that's added later (`State.rules` and src/changes.stet):
 
 - Only a descent moves the die or its gate. So the path and faces in a forecast hold until the works change.
-- A descent never comes before it's due, and is just what the lookout would have forecast. Each village gains exactly what its fields yield.
+- A descent never comes before it's due, and is just what the lookout would have forecast. Each village harvests exactly what its fields yield.
 - Grain and score come only from a descent. So does labor, apart from a new village's first 8, and each descent brings it back to 8.
 - Between descents, works, fields, grain and labor change only by one village's orders, at their listed price, or by a founding that touches nobody else. Neither moves the next descent, and nothing puts it off.
-- A village that's still playing never loses a field, and no change brings its desertion forward. No village is removed, or has its password changed.
+- A village that's still playing never loses a field before the season ends, and no change brings its desertion forward. No village is removed, or has its password changed.
+- Once a season's last descent is set, it never moves. That descent ends the season, in the same change, and nothing else does or clears the land or the grain.
+- The winners are just the villages that harvested most in the season, counting its last descent, and none if nobody harvested. Each gains one win, and only they have place 1.
+- Results, wins and places change only at a season's end. A result that has a winner goes at the head of the latest ten, and the earlier ones stay as they were.
+- Every village starts the next season with no grain, field or score and with 8 labor, on a mountain with no works. It keeps its harvest in all.
 
 What players and the timekeeper ask for (src/plan.stet, src/state.stet and src/timekeeper.stet):
 
@@ -67,6 +85,7 @@ What players and the timekeeper ask for (src/plan.stet, src/state.stet and src/t
 - An order never changes what stands on the field of a rival who's still playing.
 - The saved game accepts any free name, up to 10,000 villages. Founding a village changes no other, and doesn't touch the mountain.
 - When the timekeeper makes its change and a descent is due, the die rolls once, and the next is set an interval later. Before it's due, its time moves only if it's more than an interval away.
+- The timekeeper gives each season the length that it has been told when that season begins.
 - The server saves no other kind of change than an order, a founding and the timekeeper's (src/main.stet).
 
 Signing in (src/talk.stet, src/sign_in.stet and src/main.stet):
@@ -77,14 +96,14 @@ Signing in (src/talk.stet, src/sign_in.stet and src/main.stet):
 
 ### Where the proofs stop
 
-- They assume that the library's store works, and that the saved game began as a new one.
+- They assume that the library's store works, and that the saved game began as a new one. Opening one from before seasons is only tested (test/old_game.sh).
 - They cover calls that return. Only the die's route is proved never to panic. A change that panics saves nothing.
-- The claims share the grid and its heights with the code.
+- The claims share the grid and its heights with the code, and the subtraction that gives a village's harvest this season.
 - They begin once a line is parsed, and end before a reply is put into words. Of the news, they say only that a backlog is taken up to one descent at a time.
 
 ## What's only tested
 
-- Parsing, and what the maps, receipts, status, ranking and news say. Generated games on the server hold the status and the news to the receipts and the forecast's map.
+- Parsing, and what the maps, receipts, status, ranking, results and news say, including the descents that are left. Generated games on the server hold the status and the news to the receipts and the forecast's map.
 - That replies and news come in the order of events, and that the lookout's last word before a descent is what it pays.
 - That a password opens its own village and no other, and that nothing a rival is sent depends on it. How long a reply takes isn't compared.
 - The limits on passwords, lines, silence and tries at founding, and what a locked login is told.
@@ -93,4 +112,6 @@ Signing in (src/talk.stet, src/sign_in.stet and src/main.stet):
 - That the timekeeper comes on time, also after downtime.
 - That refused orders and `try` change nothing, which relies on a draft's being dropped.
 - That players who act at once can't get the same name, field or labor, and that an order which races the die counts for just one descent.
-- That a crash or a bad disk neither loses a confirmed order nor pays a harvest twice.
+- That a crash or a bad disk doesn't lose a confirmed order, pay a harvest twice or end a season twice.
+- Places after the first, and that tied winners are in order of name.
+- That a season ends with 10,000 villages. slow/ten_thousand.sh tries that on the built server, outside the gate.
