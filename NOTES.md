@@ -1,12 +1,12 @@
 # Notes
 
 ## Open questions
-None.
+- Is this what `forecast +N` should show past a season's end? Its ticket asks for today's fields and the uncrushed works, but they'll be gone by then, so that forecast would break rule 3. For just those descents it shows clear land, the path over it and no harvest. The reply has no extra line to say why.
 
 ## What must always hold
 1. The die never cheats: its faces follow from the way that it rolled, and opposite sides add up to seven.
 2. Only slope, momentum and barriers steer the die, and it always comes to rest.
-3. What the lookout forecasts is what happens, unless someone changes the ground.
+3. What the lookout forecasts is what happens, however far ahead, unless someone changes the ground.
 4. Each of my fields that the die touches pays me the first face pressed into it, once per descent, even if the server crashes.
 5. The die crushes the works that it meets, and no others.
 6. Nobody else can spend my labor or grain, build on my fields, or take them while I'm playing. Only a season's end clears them.
@@ -18,10 +18,12 @@ None.
 12. A season ends exactly once, with the descent that was announced as its last, even if the server crashes. Nothing else clears the land or the grain.
 13. A season's winners are just those who harvested most in it, counting its last descent, and a result never changes afterward.
 14. All villages start a new season equal: nothing from an earlier one gives grain, land, labor or a better price.
+15. Looking ahead is free, changes nothing, and makes no news.
 
 ## Other rules
 - The game's `rules` and `help` (src/manual.stet) give the die's motion, the prices, and when a village is deserted.
-- A season's length is announced only once it's saved. If a new or an old game's first save fails, replies say `Season 1's length hasn't been set yet.` until one succeeds.
+- A season's length is announced only once it's saved. If a new or an old game's first save fails, replies say `Season 1's length hasn't been set yet.` until one succeeds. Until then `forecast +N` is refused if there's any field or work, since the lookout can't tell when they'll be cleared.
+- `forecast +N` marks a field as deserted only if it's deserted today.
 - If a descent is overdue when a game from before seasons opens, it's the first of season 1's descents.
 - A season's result is part of its last descent's telling, at the same pace. Only the ten results that `seasons` shows are kept.
 - Only a deserted village's fields can be taken, so once active villages hold all the land, a newcomer has to wait for the next season.
@@ -29,7 +31,7 @@ None.
 - There's no TLS port, so `help` and README.md warn that passwords travel unencrypted.
 - Every game has the same mountain, of 13 columns and 16 rows. The die first starts above column F, and five columns further east each time, wrapping around.
 - A descent is settled in an instant and then narrated, so an order given during the telling is for the next one. Typing a line, or more news, skips to the end.
-- Replies and news come in the order of events, so news may come between a request and its reply. The lookout always speaks of the next descent to be told.
+- Replies and news come in the order of events, so news may come between a request and its reply. The lookout speaks of the next descent to be told, and `forecast +N` counts from that one.
 - After downtime, an overdue descent happens at once. Others that were missed aren't made up, and don't count toward the season.
 - A clock that's set back delays a descent by up to one interval, or up to a minute if that's longer.
 - Works belong to nobody, and stand until they're crushed or leveled. A claimed plot keeps its work.
