@@ -34,6 +34,8 @@ pub fn Mountain.clear(edit self) {
   @works = Map()
 }
 
+pub fn Mountain.is_clear(self) -> Bool { @fields.is_empty() and @works.is_empty() }
+
 // ## Fields
 
 pub spec fn Mountain.field_count(self, name: Name) -> Int {

@@ -23,6 +23,7 @@ pub type Refusal =
   | bank_at_entry(Plot)
   | already_built(Plot)
   | nothing_built(Plot)
+  | season_not_set
 
 pub fn Refusal.explanation(self) -> Text {
   match self {
@@ -47,5 +48,6 @@ pub fn Refusal.explanation(self) -> Text {
     :bank_at_entry(plot) => "the die enters on {plot.label()}, so a bank there can't turn it."
     :already_built(plot) => "something is already built on {plot.label()}. Level it first."
     :nothing_built(plot) => "there's nothing to level on {plot.label()}."
+    :season_not_set => "the lookout can't see that far until the season's length is set."
   }
 }

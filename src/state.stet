@@ -298,6 +298,20 @@ fn State.descend(edit self) -> Descent {
   descent
 }
 
+// Returns the mountain as it will stand after that many more descents, if nobody gives an order.
+pub fn State.mountain_after(self, count: Size) -> Mountain {
+  if @season.last_descent is none and not @mountain.is_clear() { fail Refusal.season_not_set }
+
+  // Once the land is clear it stays so, and it doesn't matter when later seasons end.
+  var imagined = copy @mountain
+  for _ in 0..count {
+    descent = imagined.descend()
+    if @season.last_descent == descent.number { imagined.clear() }
+  }
+
+  imagined
+}
+
 // ## Seasons
 
 // Returns every village's score for this season, in order of name.

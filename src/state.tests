@@ -1,3 +1,4 @@
+import random
 import ./chart
 import ./fixtures { let_die_roll, orders_in, two_villages }
 import ./village { Placing }
@@ -105,6 +106,41 @@ test "a clock that's set back delays the die by one interval at most" {
   expect state.descents_at(24h) == 0
   expect state.descents_at(0s) == 0
   expect state.descents_at(3m) == 1
+}
+
+// Its villages have tried to put fields and works on random plots.
+fn crowded_game(edit rng: random.Rng, length: season.Length) -> State {
+  var state = State.new()
+  for _ in 0..=rng.below(13) { let_die_roll(edit state, length) }
+  for number in 0..rng.below(30) {
+    name = numbered_name(number)
+    state.found(name, "hash")
+    for form in ["claim _", "bank _", "bank _", "dig _ e", "dig _ w", "dig _ n"] {
+      plot = Plot { column: rng.below(13), row: rng.below(16) }
+      _ = state.order(name, form.replace("_", plot.label())) catch _ { continue }
+    }
+  }
+
+  state
+}
+
+test "the mountain that the lookout foresees is the one that time brings, in any season" (
+  seed: u32,
+) {
+  var rng = random.new(seed)
+  today = crowded_game(edit rng, each(1, 5, 14, 100))
+  var later = copy today
+  for count in 1..=12 {
+    let_die_roll(edit later, 1 + rng.below(5))
+    expect today.mountain_after(count) == later.mountain
+  }
+}
+
+test "until the season's length is set, the lookout sees ahead only over clear land" {
+  var state = two_villages()
+  expect state.mountain_after(12).descents == 12
+  _ = state.order("ash", each("claim L6", "bank A9"))
+  expect state.mountain_after(1) fails :season_not_set
 }
 
 // ## Seasons
