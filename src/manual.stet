@@ -1,6 +1,7 @@
 // What the game tells a player about itself.
 import ./mountain { grain_per_field_held, rock_rows }
 import ./order { bank_labor, chute_labor, leveling_labor }
+import ./protocol { max_lead }
 import ./route { first_momentum, max_momentum }
 import ./village { descents_until_deserted, labor_per_descent }
 
@@ -9,6 +10,7 @@ pub const commands = """
   login NAME PASSWORD   come back to it
   map                   the mountain, with its heights
   forecast              the die's next path, with its faces and harvests
+  forecast +2           a later one, up to +{max_lead}. A season's end clears the land
   claim F9              take a field. Your first is free
   dig F5 east           dig a chute, which sends the die that way ({chute_labor} labor)
   bank F6               raise a bank, which turns the die aside ({bank_labor} labor)

@@ -4,6 +4,11 @@ import ./order { Order }
 import ./refusal { Refusal }
 import ./village { Name }
 
+pub const max_lead = 12  // With the coming descent, that covers every gate.
+
+// How many descents after the coming one the lookout is asked about.
+pub type Lead = Int where 1 <= it <= max_lead
+
 pub type Request =
   | found(name: Name, password: Text)
   | log_in(name: Name, password: Text)
@@ -11,6 +16,7 @@ pub type Request =
   | rehearse(List<Order>)
   | map
   | forecast
+  | look_ahead(Lead)
   | status
   | villages
   | seasons
@@ -33,7 +39,10 @@ pub fn parse(line: [u8]) -> Request {
     "try" if rest.is_empty() => fail Refusal.usage("try ORDER, ORDER")
     "try" => :rehearse(parse_orders(rest))
     "map" => alone(verb, rest, :map)
-    "forecast" => alone(verb, rest, :forecast)
+    "forecast" if rest.is_empty() => :forecast
+    "forecast" => :look_ahead(
+      parse_lead(rest) else fail Refusal.usage("forecast, or forecast +1 to +{max_lead}")
+    )
     "status" => alone(verb, rest, :status)
     "villages" => alone(verb, rest, :villages)
     "seasons" => alone(verb, rest, :seasons)
@@ -60,6 +69,11 @@ fn parse_credentials(verb: Str, text: Str) -> (Name, Text) {
   (name, password) = first_word(text)
   if password.is_empty() { fail Refusal.usage("{verb} NAME PASSWORD") }
   (Name.of(name) else fail Refusal.bad_name, password)
+}
+
+fn parse_lead(text: Str) -> Lead? {
+  digits = try text.strip_prefix("+")
+  Lead.of(try digits.bytes.parse_digits(10))
 }
 
 fn parse_orders(text: Str) -> List<Order> {

@@ -19,6 +19,9 @@ expect parse("dig F5 up") fails :bad_direction
 expect parse("dig F5") fails :usage("dig PLOT DIRECTION")
 expect parse("try bank A1") == :rehearse([:build(at("A1"), :bank)])
 expect parse("try") fails :usage(_)
+expect parse("forecast ") == :forecast
+expect parse("Forecast  +12 ") == :look_ahead(12)
+expect parse("forecast +{each("+1", "-1", " 1", "1.0", "18446744073709551617")}") fails :usage(_)
 expect parse("claim") fails :usage("claim PLOT")
 expect parse("claim Z9") fails :bad_plot
 

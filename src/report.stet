@@ -105,15 +105,31 @@ pub fn outlook(next_descent: Descent, name: Name) -> Text {
 }
 
 pub fn forecast(state: State, viewer: Name?, now: Moment) -> Text {
-  mountain = state.mountain
+  """
+    {describe_descent(state, state.mountain, viewer)}
+    {countdown(state, now)}
+    {descents_left(state)}
+    """
+}
+
+// Shows the descent that comes `lead` after the coming one.
+pub fn later_forecast(state: State, lead: Size, viewer: Name?, now: Moment) -> Text {
+  """
+    {describe_descent(state, state.mountain_after(lead), viewer)}
+    That is {counted(lead, "descent")} after the coming one.
+    {countdown(state, now)}
+    {descents_left(state)}
+    """
+}
+
+// Shows the next descent of `mountain`, which is today's or one that the lookout foresees.
+fn describe_descent(state: State, mountain: Mountain, viewer: Name?) -> Text {
   descent = mountain.forecast()
   die = mountain.die
   """
     Descent {descent.number} starts above column {grid.column_letter(mountain.gate())}, with {die.bottom} down, {die.south} to the south and {die.east} to the east.
-    {chart.path(state, descent, viewer)}
+    {chart.path(state, mountain, descent, viewer)}
     Harvest: {harvests(descent)}.
-    {countdown(state, now)}
-    {descents_left(state)}
     """
 }
 

@@ -155,6 +155,7 @@ fn Session.carry_out(edit self, connection: listener.Connection, request: Reques
     :rehearse(orders) => report.rehearsal(database.state(), @signed_in(), orders, Clock.now())
     :map => chart.relief(database.state(), @village)
     :forecast => report.forecast(database.state(), @village, Clock.now())
+    :look_ahead(lead) => report.later_forecast(database.state(), lead, @village, Clock.now())
     :status => @status()
     :villages => report.ranking(database.state(), @village)
     :seasons => report.seasons(database.state())
