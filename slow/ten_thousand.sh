@@ -25,6 +25,7 @@ result="Season 1 was won by upperlongnamaagd, "
 start_server 5s
 connect
 ask "login upperlongnamjjjj tumbling-barn" "Season 1 has 1 descent left."
+ask "forecast +12" "Harvest: nothing for anyone."
 await "$client" "* $result"
 ask "seasons" "$result"
 ask "villages" "10000. upperlongnamjjjj: 0 harvested, 0 fields"

@@ -1177,6 +1177,24 @@ test "the latest ten seasons that were won are listed, newest first" {
   })
 }
 
+test "the lookout sees the fields and works up to a season's last descent, and clear land after it" {
+  with_seasons(2, () => {
+    claim_l6_and_c7()
+    _ = send("birch", "dig C2 east")
+    last = send("ash", "forecast +1")
+    expect marks_in(last) == "C2> L6* C7b" and last.contains("\nHarvest: ash 5 (L6 5).\n")
+
+    // Without a season's end, the chute would turn this descent.
+    beyond = send("ash", "forecast +2")
+    expect marks_in(beyond) == "" and faces_in(beyond)["C7"] == 6
+    expect beyond.contains("\nHarvest: nothing for anyone.\n")
+    expect beyond.ends_with("\nSeason 1 has 2 descents left.")
+
+    for _ in 0..2 { _ = hear_descent("ash") }
+    expect narrated_faces() == faces_in(beyond)
+  })
+}
+
 // Expects what play_until_last_descent's game has once its first season has ended.
 fn expect_one_ending() {
   for (name, harvest, place) in [("ash", 6, 1), ("birch", 5, 2)] {
@@ -1358,6 +1376,28 @@ test "over several descents and a power failure, players get just what they were
 
       if (round + 1) % length == 0 { close_books(edit players, (round + 1) / length) }
       for books in players { books.check() }
+    }
+  })
+}
+
+test "if nobody gives an order, the next 12 descents are just as the lookout foresaw" (seed: u32) {
+  set_time_limit(120s)
+  with_seasons(each(5, 100), () => {
+    var rng = random.new(seed)
+    for name in ["ash", "elm"] {
+      found(name)
+      for form in ["claim _", "bank _", "bank _", "dig _ e", "dig _ w", "dig _ n"] {
+        path = faces_in(send(name, "forecast +{1 + rng.below(12)}")).keys()
+        _ = send(name, form.replace("_", path[rng.below(path.size)]))
+      }
+    }
+
+    foreseen = List.filled_by(12, index => send("ash", "forecast +{index + 1}"))
+    _ = hear_descent("ash")
+    for forecast in foreseen {
+      lines = forecast.lines()
+      expect send("ash", "forecast").lines()[..20] == lines[..20]
+      expect hear_descent("ash").contains("* The die rests in the valley. {lines[19]}\n")
     }
   })
 }

@@ -98,6 +98,16 @@ test "the forecast names the gate, and the faces that the last descent left" {
       + "{die.east} to the east."
 }
 
+test "a later forecast marks the fields that are deserted today, and not those that will be" {
+  var state = two_villages()
+  _ = state.give_orders("ash", orders_in("claim A5"))
+  for _ in 0..999 { let_die_roll(edit state, 10_000) }
+  expect later_forecast(state, 2, none, Moment.epoch()).contains("\n 5 |  .a ")
+
+  let_die_roll(edit state, 10_000)
+  expect later_forecast(state, 1, none, Moment.epoch()).contains("\n 5 |  .? ")
+}
+
 test "the countdown rounds up to a whole second" {
   var state = State.new()
   start = Moment.epoch()

@@ -51,7 +51,7 @@ ask "bank A1" "You banked A1"
 for visitor in "${crowd[@]}"; do await "$visitor" "banked A1."; done
 
 # A connection holds the most when it sends many requests at once, and doesn't read the replies.
-requests=$(printf 'help\nrules\nmap\nforecast\nvillages\n%.0s' {1..200})
+requests=$(printf 'help\nrules\nmap\nforecast\nforecast +12\nvillages\n%.0s' {1..200})
 for visitor in "${crowd[@]}"; do printf '%s\nquit\n' "$requests" >&"$visitor"; done
 ask "bank A2" "You banked A2"
 for visitor in "${crowd[@]}"; do
