@@ -128,6 +128,17 @@ pub fn Mountain.forecast(self) -> Descent {
   imagined.descend()
 }
 
+// Returns what the next descent will leave, in a season whose last descent has that number.
+pub fn Mountain.after_descent(self, last: Size?) -> Mountain {
+  claim result.descents == @descents + 1 and result.die == @forecast().landings.last()?.die
+  claim if @is_clear() or last == result.descents { result.is_clear() }
+
+  var imagined = copy self
+  descent = imagined.descend()
+  if last == descent.number { imagined.clear() }
+  imagined
+}
+
 // Between two descents, only a change to the works can change the path or the faces in a forecast.
 pub proof fn forecast_holds(earlier: Mountain, later: Mountain) {
   require later.descents == earlier.descents, later.die == earlier.die, later.works == earlier.works

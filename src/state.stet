@@ -1,6 +1,6 @@
 // The saved game. Each change edits a draft, which is discarded if the change fails, so a method
 // doesn't have to undo its earlier edits.
-part changes
+part changes, foresight
 
 import server/saved_state
 import server/store
@@ -257,6 +257,10 @@ pub fn State.keep_time(edit self, now: Moment, interval: Duration, length: seaso
     identical(self, State { ..old self, next_descent_at: @next_descent_at, season: @season })
   }
 
+  claim if is_due and old @season.last_descent is not none {
+    identical(@mountain, (old @mountain).after_descent(old @season.last_descent))
+  }
+
   claim @next_descent_at == (old self).next_descent_as_of(now, interval)
   claim counts_off_seasons(old self, self, length)
 
@@ -300,13 +304,17 @@ fn State.descend(edit self) -> Descent {
 
 // Returns the mountain as it will stand after that many more descents, if nobody gives an order.
 pub fn State.mountain_after(self, count: Size) -> Mountain {
+  claim fails == (@season.last_descent is none and not @mountain.is_clear())
+  claim if succeeds { identical(result, @foreseen(count)) }
+
   if @season.last_descent is none and not @mountain.is_clear() { fail Refusal.season_not_set }
 
   // Once the land is clear it stays so, and it doesn't matter when later seasons end.
   var imagined = copy @mountain
-  for _ in 0..count {
-    descent = imagined.descend()
-    if @season.last_descent == descent.number { imagined.clear() }
+  for done in 0..count {
+    invariant identical(imagined, @foreseen(done))
+
+    imagined = imagined.after_descent(@season.last_descent)
   }
 
   imagined

@@ -1,0 +1,61 @@
+// Why the lookout is right about later descents. The server runs none of this.
+part of state
+
+spec fn State.foreseen(self, count: Int) -> Mountain {
+  if count <= 0 { @mountain } else { @foreseen(count - 1).after_descent(@season.last_descent) }
+}
+
+// If nobody gives an order, the timekeeper's descents leave the mountain just as the lookout
+// foresaw it, however many seasons end on the way.
+pub fn foresight_holds(
+  today: State,
+  count: Size,
+  interval: Duration,
+  length: season.Length,
+) -> ProofOnly<Bool> {
+  require today.season.last_descent is some(last) and last > today.mountain.descents
+  claim if succeeds { result }
+
+  proof maps_go_by_entries()
+  var later = copy today
+  for done in 0..count {
+    invariant identical(later.mountain, today.foreseen(done))
+    invariant later.mountain.descents == today.mountain.descents + done
+    invariant later.season.last_descent is not none
+    invariant today.season.last_descent is some(last)
+      and if later.mountain.descents < last {
+        later.season.last_descent == last
+      } else {
+        later.mountain.is_clear()
+      }
+
+    spec before = later
+    due = later.next_descent_at else panic("the timekeeper has been")
+
+    // allow(lost-edit): only the claim looks at this game.
+    later.keep_time(due, interval, length)
+    prove identical(later.mountain, before.mountain.after_descent(before.season.last_descent))
+    prove identical(later.mountain, before.mountain.after_descent(today.season.last_descent)) by {
+      clear_land_ignores_seasons(
+        before.mountain, before.season.last_descent, today.season.last_descent,
+      )
+    }
+
+    prove identical(
+      today.foreseen(done + 1),
+      before.mountain.after_descent(today.season.last_descent),
+    )
+  }
+
+  foreseen = today.mountain_after(count)
+  proof_only(identical(later.mountain, foreseen))
+}
+
+proof fn clear_land_ignores_seasons(land: Mountain, one_end: Size?, other_end: Size?) {
+  require land.after_descent(one_end) returns _, land.after_descent(other_end) returns _
+  claim if land.is_clear() {
+    identical(land.after_descent(one_end), land.after_descent(other_end))
+  }
+
+  maps_go_by_entries()
+}
