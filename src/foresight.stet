@@ -52,8 +52,9 @@ pub fn foresight_holds(
 }
 
 proof fn clear_land_ignores_seasons(land: Mountain, one_end: Size?, other_end: Size?) {
-  require land.after_descent(one_end) returns _, land.after_descent(other_end) returns _
-  claim if land.is_clear() {
+  claim if land.is_clear()
+      and land.after_descent(one_end) returns _
+      and land.after_descent(other_end) returns _ {
     identical(land.after_descent(one_end), land.after_descent(other_end))
   }
 
