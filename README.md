@@ -39,6 +39,8 @@ The die was going to miss your field. The first plan would bring it there with a
 
 You have 8 labor for each descent, and it pays to keep some back, since a rival can turn the die above you. `help` lists the commands, and `rules` says exactly how the die rolls and what land costs. Come back later with `login ash tumbling-barn`.
 
+A field is bought for many descents, so look further ahead first. `forecast +1` shows the descent after the coming one, and so on up to `forecast +12`, which with `forecast` covers every entry column. It's free, and visitors may use it. The lookout supposes that nobody gives an order: each descent in between crushes the works that it meets and leaves the die as it comes to rest. If the season ends in between, the map shows clear land, and nobody harvests.
+
 Each reply ends with an empty line. A refusal begins with `No:`, and a fault in the server with `Error:`. Lines that begin with `* ` are news: rivals' orders, and each descent, tip by tip.
 
 ## Seasons
@@ -88,6 +90,11 @@ What players and the timekeeper ask for (src/plan.stet, src/state.stet and src/t
 - The timekeeper gives each season the length that it has been told when that season begins.
 - The server saves no other kind of change than an order, a founding and the timekeeper's (src/main.stet).
 
+Looking further ahead (src/foresight.stet):
+
+- Once the season's length is set, and if nobody gives an order, the timekeeper's descents leave the die, the gate, the fields and the works just as the lookout foresaw them, however many seasons end on the way.
+- Looking saves nothing, since a connection saves only orders and foundings.
+
 Signing in (src/talk.stet, src/sign_in.stet and src/main.stet):
 
 - A connection gives orders only for a village that it has founded or logged in to, and a login succeeds only if the library's password check does.
@@ -104,6 +111,7 @@ Signing in (src/talk.stet, src/sign_in.stet and src/main.stet):
 ## What's only tested
 
 - Parsing, and what the maps, receipts, status, ranking, results and news say, including the descents that are left. Generated games on the server hold the status and the news to the receipts and the forecast's map.
+- That `forecast +N` draws the mountain that was foreseen for that descent. Generated games hold each of the 12 to the descent that then comes.
 - That replies and news come in the order of events, and that the lookout's last word before a descent is what it pays.
 - That a password opens its own village and no other, and that nothing a rival is sent depends on it. How long a reply takes isn't compared.
 - The limits on passwords, lines, silence and tries at founding, and what a locked login is told.
