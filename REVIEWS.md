@@ -1,0 +1,28 @@
+# Reviews
+
+## 2027-01-08, at 180ea89
+
+**No bug found.**
+
+### What was tried, on the built server
+
+- Random games of eight villages, against a separate model of `rules`, with seasons of 1, 3, 14 and 100 descents and 201 kills. About 12,000 orders and 78,000 forecasts, from the coming descent to `+12`, all matched. So did `try`, the tellings, `status`, `villages` and `seasons`.
+- Odd input: bad and huge leads and plots, tabs, bytes that aren't UTF-8, lines of 512 and 513 bytes, an order cut off by a hang-up, odd passwords and their near misses, and options at their edges.
+- Thirty connections racing for one name, one field, one village's labor and one address's allowance. A class of 60 founding and logging in at once.
+- Saved files that were cut short, corrupted, removed, linked or replaced while in use, a second server on the same folder, writes that fail for a while, and a game from before seasons. It either kept every confirmed order or reported an error.
+- 10,000 villages with all the land claimed: the commands that were timed took 2 ms at most, and a forecast 24 ms while 20 visitors flooded it with `villages`.
+- In real time: desertion after 1,000 descents, two minutes on half a line, and 30 for a silent visitor.
+
+### For the owner to decide
+
+README.md, NOTES.md or `rules` allows each of these, but each could hurt a player.
+
+1. **One person can take all the land as each season opens.** Villages are never removed, and each gets a free field again. One connection logged in to 156 villages and claimed every field in 1.7 s, before the telling had ended. A rival's `claim H9` was refused. At five foundings a day, one address has that many in 32 days. Should an address's free fields be limited too?
+2. **One village can fill the server.** With `STET_MEMORY=64M`, 128 connections from one address logged in as ash. One more got in, and later ones were told `Goodbye: the server is full.` Signed-in connections are never dropped for silence. The library's docs say that an Internet address gets only half of the room, but one on a private network, as in a classroom, gets it all. Should a village's connections be limited?
+3. **`forecast +N` doesn't say when it has looked past a season's end.** With `--season 1`, after `claim L6`, `forecast +1` shows the die on L6 and `Harvest: nothing for anyone.` That's what will happen, but the ticket asks for today's fields, and the only hint is `Season 1 has 1 descent left.` This is NOTES.md's open question. Should the reply say why?
+4. **A chute that can never work still costs 2 labor.** `dig A1 west` and `dig F1 north` point off the map, and `dig F16 east` is in the valley, where the die stops. Each is accepted, though a useless bank at the entry is refused. Should these be refused too?
+5. **A burst of orders loses news without saying so.** When 156 villages each gave an order at once, a player with a healthy connection heard 116, 134 and 145 of them in three tries. Only the latest 100 events are kept. All 156 orders were confirmed. Should the player be told that some news was missed?
+
+### What's called proved
+
+README.md called "Looking saves nothing" proved, and said that the proofs begin once a line is parsed. In a copy where `forecast +N` gave the order `bank A9` and `try` gave its orders for real, `stet prove` still proved all 99 claims. The committed program does neither, and has tests of both. README.md now lists this as only tested.
