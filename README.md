@@ -69,7 +69,7 @@ The die (src/die.stet, src/steering.stet and `is_descent` in src/mountain.stet):
 
 Every change that the server saves, including any that's added later (`State.rules` and src/changes.stet):
 
-- Only a descent moves the die or its gate. So the path and faces in a forecast hold until the works change.
+- Only a descent moves the die or its entry column. So the path and faces in a forecast hold until the works change.
 - A descent never comes before it's due, and is just what the lookout would have forecast. Each village harvests exactly what its fields yield.
 - Grain and score come only from a descent. So does labor, apart from a new village's first 8, and each descent brings it back to 8.
 - Between descents, works, fields, grain and labor change only by one village's orders, at their listed price, or by a founding that touches nobody else. Neither moves the next descent, and nothing puts it off.
@@ -79,26 +79,27 @@ Every change that the server saves, including any that's added later (`State.rul
 - Results, wins and places change only at a season's end. A result that has a winner goes at the head of the latest ten, and the earlier ones stay as they were.
 - Every village starts the next season with no grain, field or score and with 8 labor, on a mountain with no works. It keeps its harvest in all.
 
-What players and the timekeeper ask for (src/plan.stet, src/state.stet and src/timekeeper.stet):
+Orders, foundings and the timekeeper, which is the server's task that lets the die go (src/plan.stet, src/state.stet and src/timekeeper.stet):
 
 - Orders are accepted just when each is allowed and the village can pay for them all. Each is then carried out at its listed price, and no other plot changes.
-- The village pays that total, and nobody else pays. It then counts as playing for 1,000 descents.
+- The village pays that total, and nobody else pays. It's then still playing, and not deserted, for 1,000 descents.
 - No village pays for a bank on the plot where the next descent enters.
 - An order never changes what stands on the field of a rival who's still playing.
 - The saved game accepts any free name, up to 10,000 villages. Founding a village changes no other, and doesn't touch the mountain.
-- When the timekeeper makes its change and a descent is due, the die rolls once, and the next is set an interval later. Before it's due, its time moves only if it's more than an interval away.
-- The timekeeper gives each season the length that it has been told when that season begins.
-- The server saves no other kind of change than an order, a founding and the timekeeper's (src/main.stet).
+- When the timekeeper finds a descent due, the die rolls once, and the next is set for an interval later. A descent is brought forward only if it's more than an interval away.
+- Each season gets the length that the timekeeper is running with when it begins.
+- The server saves nothing but orders, foundings and the timekeeper's changes (src/main.stet).
 
 Looking further ahead (src/foresight.stet):
 
-- Once the season's length is set, and if nobody gives an order, the timekeeper's descents leave the die, the gate, the fields and the works just as the lookout foresaw them, however many seasons end on the way.
-- Looking saves nothing, since a connection saves only orders and foundings.
+- If nobody gives an order, later descents leave the die, its entry column, the fields and the works just as the lookout foresaw them, however many seasons end on the way. This holds once the season's length is saved, which a server does as it starts.
+- Looking is free and changes nothing, but that is only tested. So is the map that's drawn from what the lookout foresaw.
 
 Signing in (src/talk.stet, src/sign_in.stet and src/main.stet):
 
-- A connection gives orders only for a village that it has founded or logged in to, and a login succeeds only if the library's password check does.
-- A founding is saved only if the library's counts of the address's tries and foundings have room for it, and it's counted once its save is confirmed. It has the library's hash of the password that was given.
+- A connection gives orders only for a village that it has founded or logged in to, and a login succeeds only if the password check in Stet's library does.
+- A founding is saved only if, by the library's counts, the address has a try and a founding left. Once saved, it's counted.
+- A new village keeps the library's hash of the password that was given.
 - Only a login's check asks a village for its password's hash, which is private to src/village.stet.
 
 ### Where the proofs stop
@@ -106,10 +107,13 @@ Signing in (src/talk.stet, src/sign_in.stet and src/main.stet):
 - They assume that the library's store works, and that the saved game began as a new one. Opening one from before seasons is only tested (test/old_game.sh).
 - They cover calls that return. Only the die's route is proved never to panic. A change that panics saves nothing.
 - The claims share the grid and its heights with the code, and the subtraction that gives a village's harvest this season.
-- They begin once a line is parsed, and end before a reply is put into words. Of the news, they say only that a backlog is taken up to one descent at a time.
+- They say what an order, a founding or a descent does. They don't say that a typed command, or an option such as `--season`, leads to the right one.
+- They end before a reply is put into words. Of the news, they say only that a client who's behind is caught up one descent at a time.
 
 ## What's only tested
 
+- That the orders carried out are the ones that were typed, and that the options take effect.
+- That `forecast`, `forecast +N`, `try` and refused orders cost nothing and change nothing, and that looking makes no news.
 - Parsing, and what the maps, receipts, status, ranking, results and news say, including the descents that are left. Generated games on the server hold the status and the news to the receipts and the forecast's map.
 - That `forecast +N` draws the mountain that was foreseen for that descent. Generated games hold each of the 12 to the descent that then comes.
 - That replies and news come in the order of events, and that the lookout's last word before a descent is what it pays.
@@ -118,7 +122,6 @@ Signing in (src/talk.stet, src/sign_in.stet and src/main.stet):
 - That each address gets just its allowance in any 24 hours, however many connections ask at once, and that refused foundings don't count.
 - That a full server has the memory for everyone that it let in (test/full_house.sh).
 - That the timekeeper comes on time, also after downtime.
-- That refused orders and `try` change nothing, which relies on a draft's being dropped.
 - That players who act at once can't get the same name, field or labor, and that an order which races the die counts for just one descent.
 - That a crash or a bad disk doesn't lose a confirmed order, pay a harvest twice or end a season twice.
 - Places after the first, and that tied winners are in order of name.
