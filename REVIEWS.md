@@ -26,3 +26,28 @@ README.md, NOTES.md or `rules` allows each of these, but each could hurt a playe
 ### What's called proved
 
 README.md called "Looking saves nothing" proved, and said that the proofs begin once a line is parsed. In a copy where `forecast +N` gave the order `bank A9` and `try` gave its orders for real, `stet prove` still proved all 99 claims. The committed program does neither, and has tests of both. README.md now lists this as only tested.
+
+## 2027-01-08, second review, at 46bd07d
+
+**No bug found.** This review looked where the one above didn't.
+
+### What was tried, on the built server
+
+- 200 descents that 50 villages made as tangled as they could, against a separate model. They had up to 50 landings, with 1,020 tips to the north, 582 repeat landings on a field and 248 passes through a bank. Each forecast's faces and harvest, each telling and the works left standing all matched.
+- Other kinds of client: commands in capitals, typing a character at a time through the news, half a line as a descent begins, closing one side early, and reading nothing for two minutes. IPv6, IPv4-mapped addresses and an HTTP request.
+- Many addresses: 600 founding and logging in at once, 2,000 that each kept their own count, and 40 racing for the last 10 of the 10,000 places. A season's end with 10,000 villages on a full server, with 16 to 64 MB, among clients that read nothing.
+- Crowds and floods: 9,936 connections all heard the descents. While 50 connections flooded blank lines, forecasts, refused orders, `try`, logins or foundings, another player's order took 12 ms at most, and the die kept time.
+- 40 shutdowns during orders and foundings, which each saved just what was confirmed, and a server frozen for 15 s.
+- A game of 40 villages played on the last build without seasons, and opened 150 times with a kill in the first 30 ms. Nothing was lost. The older server then refused it, and left it whole.
+
+### For the owner to decide
+
+Each was seen, and could hurt a player. The five above are still open.
+
+6. **A rival who shares your address can keep you from logging in.** While one client kept sending wrong passwords for a village, its owner's right one was refused 28 times in 30 over a minute, though they had just logged in from there. Names are public, so in a classroom anyone can do this to the leader. NOTES.md allows it. Is that acceptable where an address is shared?
+7. **More villages mean more labor.** One connection founded its five villages and spent 40 labor before one descent, where a rival has 8. Each further day adds 40 for every descent, and any village's works can steer the die to one of them. README.md warns only of the free fields. Should an address's labor be limited too?
+8. **A mistyped first line says `Try: help`, and then hangs up.** `hlep` or `?` gets `No: that isn't a command. Try: help`, and the connection closes with no goodbye. So does a correct `help` that follows a byte-order mark or telnet's option bytes, so a client that sends those first can't play. NOTES.md allows it. Should the reply say that it's closing, and why?
+9. **After a locked login, orders go to the earlier village.** Signed in as ash, a player sent `login elm tumbling-barn` and `claim H9` together while elm's login was locked. The login was refused, and H9 became ash's free field. Neither the receipt nor `status` names the village. Should a refused login sign the connection out?
+10. **One odd spelling gets a village's name accepted as its password.** `found kirkwall` with the password `Kirkwall`, whose K is the Kelvin sign (U+212A), succeeds, and the plain `login kirkwall Kirkwall` then opens it. NOTES.md refuses the name as a password, but this one is the name only after Unicode normalization, and a player would have to choose that character. Is it worth refusing?
+
+With `STET_MEMORY=16M`, 10,000 villages and a server full of clients that read nothing, right passwords were refused as `too many tries`, for want of memory. The server warns at its start that such a limit is small, and 36M was enough.
