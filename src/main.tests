@@ -230,6 +230,52 @@ test "a connection that signs in again gives orders only for the later village" 
   })
 }
 
+const visitors_refusal = "No: you need a village first: found NAME PASSWORD, or login NAME PASSWORD"
+
+test "an order that follows a locked login counts for no village" {
+  with_server(interval: "1h", () => {
+    found("elm")
+    for guess in 0..5 {
+      connect("thief {guess}")
+      _ = send("thief {guess}", "login elm wild-guess-{guess}")
+    }
+
+    found("ash")
+    expect send("ash", "login elm tumbling-barn\nclaim H9")
+      == "{locked_login}\nYou're no longer signed in as ash.\n\n{visitors_refusal}"
+    expect send("ash", "villages") == "1. ash: 0 harvested, 0 fields\n2. elm: 0 harvested, 0 fields"
+    _ = send("ash", "login ash tumbling-barn")
+    expect send("ash", "claim H9").starts_with("You claimed H9, for free.")
+  })
+}
+
+test "a refused founding or login signs out just its own connection, and says so once" {
+  with_server(interval: "1h", () => {
+    for name in ["elm", "ash"] { found(name) }
+    _ = status_after_login("ash")
+    expect send("ash", "found elm tumbling-barn")
+      == "No: a village already has that name.\nYou're no longer signed in as ash."
+    expect send("ash", "found elm tumbling-barn") == "No: a village already has that name."
+    expect send("ash", "bank A1") == visitors_refusal
+    expect send("ash again", "bank A1").starts_with("You banked A1")
+
+    expect send("ash again", "login elm")
+      == "No: write it like this: login NAME PASSWORD\nYou're no longer signed in as ash."
+    expect send("ash again", "status") == visitors_refusal
+  })
+}
+
+test "a connection that's been signed out has a visitor's 30 silent minutes" {
+  with_server(interval: "1h", () => {
+    found("ash")
+    _ = send("ash", "login elm")
+    wait(29m)
+    expect receive("ash") == ""
+    wait(2m)
+    expect receive("ash") == "Goodbye: you were silent for too long."
+  })
+}
+
 test "asking for a name that's taken neither signs in to that village nor changes its password" {
   with_server(() => {
     found("ash")
