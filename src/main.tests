@@ -265,6 +265,61 @@ test "a refused founding or login signs out just its own connection, and says so
   })
 }
 
+// Each line comes with the village that it should leave the connection signed in to, if any.
+fn sign_in_lines(free_name: Str) -> List<(List<u8>, Text?)> {
+  [
+    (concat(["login elm tumbling-barn"]), "elm"),
+    (concat([" LOGIN Ash tumbling-barn"]), "ash"),
+    (concat(["Found {free_name} tumbling-barn"]), free_name),
+    (concat(["found elm tumbling-barn"]), none),
+    (concat(["found {free_name} short"]), none),
+    (concat(["found elm2 tumbling-barn"]), none),
+    (concat(["\tLogin elm"]), none),
+    (concat(["FOUND"]), none),
+    (concat(["login\telm\ttumbling-barn"]), none),
+    (concat(["login elm tumbling-b", [0xe4], "rn"]), none),
+  ]
+}
+
+test "whatever a connection sends, its order counts only for the village that it last asked for" (
+  seed: u32,
+) {
+  set_time_limit(120s)
+  with_allowance("1000", () => {
+    var rng = random.new(seed), current: Text? = "ash"
+    for name in ["elm", "ash"] { found(name) }
+    connect("visitor")
+    for letter in "abcdefgh".chars {
+      lines = sign_in_lines("oak{letter}")
+      (line, opened) = lines[rng.below(if rng.chance(0.4) { 3 } else { lines.size })]
+
+      // On a full disk, even a good founding fails.
+      is_unsaved = opened == "oak{letter}" and rng.chance(0.5)
+      if is_unsaved { set_disk_fault(:full) }
+      reply = write_bytes("ash", concat([line, "\n"]), 10s).bytes().utf8_lossy()
+      set_disk_fault(:ok)
+      wait(10s)
+
+      next = if is_unsaved { none } else { opened }
+      if current is some(name) and next is none {
+        expect reply.ends_with("\nYou're no longer signed in as {name}.\n\n")
+      } else {
+        expect not reply.contains("no longer")
+      }
+
+      current = next
+      _ = send("ash", ["logins elm", "try login elm", "help found", "bank Z9"][rng.below(4)])
+      _ = receive("visitor")
+      receipt = send("ash", "bank {letter}9")
+      if current is some(name) {
+        expect receive("visitor") == "* {name} banked {"{letter}9".upper_ascii()}."
+      } else {
+        expect receipt == visitors_refusal and receive("visitor") == ""
+      }
+    }
+  })
+}
+
 test "a connection that's been signed out has a visitor's 30 silent minutes" {
   with_server(interval: "1h", () => {
     found("ash")

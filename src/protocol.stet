@@ -53,6 +53,12 @@ pub fn parse(line: [u8]) -> Request {
   }
 }
 
+// Says whether the line's first word is `found` or `login`, even if the rest can't be parsed.
+pub fn is_sign_in(line: [u8]) -> Bool {
+  verb = line.words().first() else return false
+  verb.equals_no_case_ascii("found") or verb.equals_no_case_ascii("login")
+}
+
 // Returns the first word in lower case, and what follows it.
 fn first_word(text: Str) -> (Text, Text) {
   (word, rest) = text.trim().cut(' ')

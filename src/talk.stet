@@ -120,6 +120,17 @@ fn send_slowly(edit connection: listener.Connection, lines: [Text], more_news: s
 }
 
 fn Session.respond(edit self, connection: listener.Connection, line: [u8]) -> Reply {
+  // After a line that asks to sign in, a connection has no village but one that the line opened.
+  claim if @village is some(name) {
+    sign_in.found(name: name) returned _
+      or sign_in.log_in(name: name) returned _
+      or (old @village == name and not protocol.is_sign_in(line))
+  }
+
+  // No other line signs it out, and orders count only for the village that it has.
+  claim if not protocol.is_sign_in(line) and old @village is not none { @village is not none }
+  claim before State.give_orders(_, name, _) { old @village == name }
+
   request = protocol.parse(line) catch refusal {
     // A player may mistype, but a client that opens with something else may be speaking another
     // protocol, and its later lines mustn't run as commands.
