@@ -19,6 +19,7 @@
 13. A season's winners are just those who harvested most in it, counting its last descent, and a result never changes afterward.
 14. All villages start a new season equal: nothing from an earlier one gives grain, land, labor or a better price.
 15. Looking ahead is free, changes nothing, and makes no news.
+16. My order counts only for the village that my connection's latest `found` or `login` named, and only if that succeeded.
 
 ## Other rules
 - The game's `rules` and `help` (src/manual.stet) give the die's motion, the prices, and when a village is deserted.
@@ -43,6 +44,7 @@
 - A founding that ends in `Error:` counts toward the day's allowance only if it may have been saved.
 - After five wrong passwords for a village from one address, its logins from there are refused for a while, even with the right one. Hundreds from several addresses can do that to every address that hasn't lately logged in to it. A login gets the same refusal if the server is too busy to check its password.
 - There's room for two connections for each MB of the server's memory limit (`STET_MEMORY`), if it has the file descriptors. Later ones are told that it's full.
+- A line whose first word is `found` or `login`, and which doesn't succeed, leaves just that connection a visitor. That includes one that can't be read, or ends in `Error:`. If it was signed in and stays open, the reply ends with `You're no longer signed in as ash.`
 - A visitor may look and hear the news, and is dropped after 30 silent minutes. A village may have several connections, and gets no news of its own orders.
 - The connection closes after a wrong login, a line of over 512 bytes, two silent minutes partway through a line, or an unknown command that comes before any valid one.
 - A client that falls more than 100 events behind misses the oldest.

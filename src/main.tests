@@ -232,6 +232,11 @@ test "a connection that signs in again gives orders only for the later village" 
 
 const visitors_refusal = "No: you need a village first: found NAME PASSWORD, or login NAME PASSWORD"
 
+// The reply to a connection that was signed in to that village.
+fn signing_out(name: Str, refusal: Str) -> Text {
+  "{refusal}\nYou're no longer signed in as {name}."
+}
+
 test "an order that follows a locked login counts for no village" {
   with_server(interval: "1h", () => {
     found("elm")
@@ -242,7 +247,7 @@ test "an order that follows a locked login counts for no village" {
 
     found("ash")
     expect send("ash", "login elm tumbling-barn\nclaim H9")
-      == "{locked_login}\nYou're no longer signed in as ash.\n\n{visitors_refusal}"
+      == "{signing_out("ash", locked_login)}\n\n{visitors_refusal}"
     expect send("ash", "villages") == "1. ash: 0 harvested, 0 fields\n2. elm: 0 harvested, 0 fields"
     _ = send("ash", "login ash tumbling-barn")
     expect send("ash", "claim H9").starts_with("You claimed H9, for free.")
@@ -419,28 +424,30 @@ test "an address may found five villages in a day, and can still play after that
   with_server(interval: "100h", () => {
     connect("player")
     found_on("player", ["ash", "birch", "cedar", "dale", "elm"])
-    expect send("player", "found fir tumbling-barn") == days_refusal
+    expect send("player", "found fir tumbling-barn") == signing_out("elm", days_refusal)
     expect send("player", "found ash short") == days_refusal
+    expect send("player", "login elm tumbling-barn").starts_with("Welcome back to elm.")
     expect send("player", "claim H9").starts_with("You claimed H9, for free.")
     ranking = send("player", "villages").lines()
     expect ranking.size == 5 and ranking.has("5. elm: 0 harvested, 1 field")
     expect send("player", "login ash tumbling-barn").starts_with("Welcome back to ash.")
 
     wait(23h)
-    expect send("player", "found fir tumbling-barn") == days_refusal
+    expect send("player", "found fir tumbling-barn") == signing_out("ash", days_refusal)
     wait(2h)
-    found_on("player", ["fir"])
+    found("fir")
   })
 }
 
 test "a refused founding doesn't count" {
   with_server(() => {
     found("ash")
-    expect send("ash", "found ash tumbling-barn") == "No: a village already has that name."
+    expect send("ash", "found ash tumbling-barn")
+      == signing_out("ash", "No: a village already has that name.")
     expect send("ash", "found birch short").starts_with("No: the password is too short.")
     expect send("ash", "found stonewick stonewick").starts_with("No: the password can't be your")
     found_on("ash", ["birch", "cedar", "dale", "elm"])
-    expect send("ash", "found fir tumbling-barn") == days_refusal
+    expect send("ash", "found fir tumbling-barn") == signing_out("elm", days_refusal)
   })
 }
 
@@ -466,7 +473,8 @@ test "the server doesn't start with an allowance outside 1 to 1,000" {
 test "the hour's limit on tries comes before the day's, and counts the day's refusals" {
   with_allowance("1", () => {
     found("ash")
-    for _ in 0..59 {
+    expect send("ash", "found elm tumbling-barn") == signing_out("ash", days_refusal)
+    for _ in 0..58 {
       expect send("ash", "found elm tumbling-barn") == days_refusal
     }
 
@@ -486,10 +494,10 @@ test "the largest allowance is exact, and each founding counts for just 24 hours
     }
 
     wait(3h + 55m, jumps: 1)
-    expect send("school", "found oak tumbling-barn") == days_refusal
+    expect send("school", "found oak tumbling-barn") == signing_out("jjj", days_refusal)
     wait(11m, jumps: 1)
     found_on("school", names[..50].map(name => "upper{name}"))
-    expect send("school", "found oak tumbling-barn") == days_refusal
+    expect send("school", "found oak tumbling-barn") == signing_out("upperej", days_refusal)
   })
 }
 
@@ -497,7 +505,7 @@ test "setting the clock doesn't restore an allowance" {
   with_allowance("1", () => {
     found("ash")
     move_clock(each(-25h, 25h))
-    expect send("ash", "found elm tumbling-barn") == days_refusal
+    expect send("ash", "found elm tumbling-barn") == signing_out("ash", days_refusal)
   })
 }
 

@@ -38,7 +38,7 @@ const greeting = """
 type Session {
   allowance: sign_in.Allowance,
   events_seen: Size,
-  village: Name? = none,  // This is none until the player has signed in.
+  village: Name? = none,  // This is none for a visitor.
   has_sent_command: Bool = false,
   is_over: Bool = false,
 }
@@ -61,6 +61,10 @@ pub fn handle_connection(edit connection: listener.Connection, allowance: sign_i
   var session = Session { allowance, events_seen: database.state().event_count }
   connection.send("{greeting}\n\n")
   while not session.is_over {
+    invariant if session.village is some(name) {
+      sign_in.found(name: name) returned _ or sign_in.log_in(name: name) returned _
+    }
+
     more_news = session.send_news(edit connection)
     connection.mark_idle()  // A shutdown doesn't wait for a connection that is between requests.
     line =
@@ -70,7 +74,7 @@ pub fn handle_connection(edit connection: listener.Connection, allowance: sign_i
     session.send_reply(edit connection, reply)
 
     // A player may just watch.
-    if session.village is not none { connection.idle_timeout = forever }
+    connection.idle_timeout = if session.village is none { options.idle_timeout } else { forever }
   }
 }
 
@@ -131,6 +135,17 @@ fn Session.respond(edit self, connection: listener.Connection, line: [u8]) -> Re
   claim if not protocol.is_sign_in(line) and old @village is not none { @village is not none }
   claim before State.give_orders(_, name, _) { old @village == name }
 
+  // Signing out comes first, so that no way of failing can leave the earlier village in place.
+  earlier = if protocol.is_sign_in(line) { @village.take() } else { none }
+  var reply = @answer(connection, line)
+  if earlier is some(name) and @village is none and not @is_over {
+    reply.text.add("\nYou're no longer signed in as {name}.")
+  }
+
+  reply
+}
+
+fn Session.answer(edit self, connection: listener.Connection, line: [u8]) -> Reply {
   request = protocol.parse(line) catch refusal {
     // A player may mistype, but a client that opens with something else may be speaking another
     // protocol, and its later lines mustn't run as commands.
