@@ -656,6 +656,39 @@ test "a bank where the die enters can be leveled" {
   })
 }
 
+const valley_refusal = "No: the die stops on F16, so a chute there can't turn it."
+
+test "a chute in the valley or off the map is refused and costs nothing, but others are allowed" {
+  with_server(interval: "1h", () => {
+    found("ash")
+    bare_map = send("ash", "map")
+    for (line, refusal) in [
+      ("dig A1 west", "No: a chute on A1 can't send the die west, off the mountain."),
+      ("dig F1 north", "No: a chute on F1 can't send the die north, off the mountain."),
+      ("dig G5 east, dig M5 east", "No: a chute on M5 can't send the die east, off the mountain."),
+      ("dig F16 east", valley_refusal),
+      ("dig F16 south", valley_refusal),
+    ] {
+      expect send("ash", line) == refusal and send("ash", "try {line}") == refusal
+    }
+
+    expect send("ash", "status").contains(" 8 labor") and send("ash", "map") == bare_map
+    expect send("ash", "dig A5 east, dig F15 north, bank F16").contains(", for 5 labor.")
+    expect send("ash", "rules").contains("can't dig one in row 16")
+  })
+}
+
+test "a chute that can't work is refused as that, even on a rival's field or a plot that's built on" {
+  with_server(interval: "1h", () => {
+    for name in ["birch", "ash"] { found(name) }
+    _ = send("birch", "claim A5, bank F16")
+    expect send("ash", "dig A5 west")
+      == "No: a chute on A5 can't send the die west, off the mountain."
+    expect send("ash", "dig A5 east") == "No: A5 is a field of birch."
+    expect send("ash", "dig F16 east") == valley_refusal
+  })
+}
+
 test "two connections can't spend the same labor" {
   with_server(() => {
     found("ash")
