@@ -118,6 +118,15 @@ pub fn State.give_orders(edit self, name: Name, orders: [Order]) -> Cost {
     not orders.has(:build(entry.tip.onto, :bank))
   }
 
+  // Nor does it pay for a chute where the die has stopped, or for one that leads to no plot.
+  claim if succeeds {
+    every order in orders {
+      if order is :build(plot, :chute(way)) {
+        plot.neighbor(:south) is not none and plot.neighbor(way) is not none
+      }
+    }
+  }
+
   // The village pays just what it's told, and nobody else pays.
   claim if succeeds {
     @villages.has(name)
