@@ -20,6 +20,7 @@
 14. All villages start a new season equal: nothing from an earlier one gives grain, land, labor or a better price.
 15. Looking ahead is free, changes nothing, and makes no news.
 16. My order counts only for the village that my connection's latest `found` or `login` named, and only if that succeeded.
+17. I'm never charged for a chute that's in the valley or points off the map.
 
 ## Other rules
 - The game's `rules` and `help` (src/manual.stet) give the die's motion, the prices, and when a village is deserted.
@@ -36,6 +37,7 @@
 - After downtime, an overdue descent happens at once. Others that were missed aren't made up, and don't count toward the season.
 - A clock that's set back delays a descent by up to one interval, or up to a minute if that's longer.
 - Works belong to nobody, and stand until they're crushed or leveled. A claimed plot keeps its work.
+- A chute in row 16, or else one that points off the map, is refused as that even on a rival's field or a plot that's built on. Those in an older saved game stand like any other work.
 - Logging in isn't an order, so it doesn't keep a village from being deserted.
 - `villages` ranks by this season's harvest, and shows the first 20 and your own. Ties go by name there, but share a place in `status`.
 - The maps mark a rival's field with its first letter, but use `V` for v, which is a chute.

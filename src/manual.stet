@@ -1,4 +1,5 @@
 // What the game tells a player about itself.
+import ./grid
 import ./mountain { grain_per_field_held, rock_rows }
 import ./order { bank_labor, chute_labor, leveling_labor }
 import ./protocol { max_lead }
@@ -46,6 +47,9 @@ pub const rules = """
 
   WHERE THE DIE ENTERS next, you can't raise a bank. A bank that already stands
   there is crushed without turning it.
+
+  A CHUTE MUST LEAD SOMEWHERE. You can't dig one in row {grid.row_count}, where the die stops,
+  or one that points off the mountain.
 
   LABOR returns to {labor_per_descent} after each descent. Build or level anywhere but on another
   village's field. The forecast holds until someone does.

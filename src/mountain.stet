@@ -64,6 +64,11 @@ pub fn Mountain.grant_field(edit self, name: Name, plot: Plot) {
 // ## Works
 
 pub fn Mountain.build(edit self, name: Name, plot: Plot, work: Work) {
+  if work is :chute(direction) {
+    if plot.row == grid.valley_row { fail Refusal.chute_in_valley(plot) }
+    if plot.neighbor(direction) is none { fail Refusal.chute_off_map(plot, direction) }
+  }
+
   @check_may_work(name, plot)
   if work is :bank and plot == Plot { column: @gate(), row: 0 } { fail Refusal.bank_at_entry(plot) }
   if @works.has(plot) { fail Refusal.already_built(plot) }

@@ -69,9 +69,15 @@ pub spec fn Plan.allows(self, order: Order, state: State) -> Bool {
   match order {
     :claim(plot) => plot.row >= 4
       and if @fields.get(plot) is some(owner) { owner != @name and not state.is_playing(owner) }
-    :build(plot, work) =>
-      @may_work(plot) and not @works.has(plot) and not (work is :bank and plot == @entry)
+    :build(plot, work) => @may_work(plot) and not @works.has(plot) and @suits(plot, work)
     :level(plot) => @may_work(plot) and @works.has(plot)
+  }
+}
+
+spec fn Plan.suits(self, plot: Plot, work: Work) -> Bool {
+  match work {
+    :chute(way) => plot.row != 15 and plot.neighbor(way) is not none
+    :bank => plot != @entry
   }
 }
 

@@ -1,5 +1,5 @@
 // Why a request was refused. A refused request changes nothing.
-import ./grid { Plot }
+import ./grid { Direction, Plot }
 import ./village { Name }
 
 pub type Refusal =
@@ -21,6 +21,8 @@ pub type Refusal =
   | short_of_grain(missing: Int)
   | short_of_labor(missing: Int)
   | bank_at_entry(Plot)
+  | chute_in_valley(Plot)
+  | chute_off_map(Plot, Direction)
   | already_built(Plot)
   | nothing_built(Plot)
   | season_not_set
@@ -46,6 +48,9 @@ pub fn Refusal.explanation(self) -> Text {
     :short_of_labor(missing) =>
       "that takes {missing} more labor than you have. It returns after the descent."
     :bank_at_entry(plot) => "the die enters on {plot.label()}, so a bank there can't turn it."
+    :chute_in_valley(plot) => "the die stops on {plot.label()}, so a chute there can't turn it."
+    :chute_off_map(plot, direction) =>
+      "a chute on {plot.label()} can't send the die {direction.name}, off the mountain."
     :already_built(plot) => "something is already built on {plot.label()}. Level it first."
     :nothing_built(plot) => "there's nothing to level on {plot.label()}."
     :season_not_set => "the lookout can't see that far until the season's length is set."
