@@ -54,10 +54,63 @@ fn send_from(machine: Str, line: Str) -> Text {
 test "a client that opens with something else is dropped, and its later lines aren't run" {
   with_server(() => {
     connect("stranger")
-    reply = write_bytes("stranger", "EHLO there\nfound ash tumbling-barn\n", 1s)
-    expect reply.bytes() == "No: that isn't a command. Try: help\n\n"
+    reply = write_bytes("stranger", "{each("EHLO there", "hlep")}\nfound ash tumbling-barn\n", 1s)
+    expect reply.bytes()
+      == "No: that isn't a command.\nGoodbye: connect again, and begin with help.\n\n"
     expect reply.is_closed()
     found("ash")
+  })
+}
+
+test "a client that opens as HTTP or TLS does is closed without a reply" {
+  opening = each(
+    concat(["GET / HTTP/1.1\r\nHost: example.com\r\n\r\n"]),
+    concat([[0x16, 3, 1, 0, 200, 1, 0, 0, 196, 3, 3], "\n"]),
+  )
+  with_server(() => {
+    connect("stranger")
+    split = each(0, 1, 3, 4)
+    expect write_bytes("stranger", opening[..split], 1s).bytes() == ""
+    reply = write_bytes("stranger", opening[split..], 1s)
+    expect reply.bytes() == "" and reply.is_closed()
+  })
+}
+
+const mark = "\u{feff}"
+
+test "a byte-order mark is ignored at the very start of a connection, however it arrives" {
+  with_server(() => {
+    for client in ["plain", "marked"] { connect(client) }
+    (opening, split) = (concat([mark, "help\n"]), each(0..5))
+    expect write_bytes("marked", opening[..split], 1s).bytes() == ""
+    expect write_bytes("marked", opening[split..], 1s).bytes() == "{send("plain", "help")}\n\n"
+    for line in ["hlep", "{mark}help"] {
+      expect send("marked", line) == "No: that isn't a command. Try: help"
+    }
+
+    expect send("marked", "quit") == "Goodbye."
+  })
+}
+
+test "a byte-order mark isn't ignored after anything else" {
+  with_server(() => {
+    connect("stranger")
+    expect send("stranger", "{each("\n", " ", mark, "{mark}\n")}{mark}help")
+      == "No: that isn't a command.\nGoodbye: connect again, and begin with help."
+  })
+}
+
+test "a byte-order mark counts toward neither a line's length nor its two minutes" {
+  with_server(interval: "1h", () => {
+    connect("visitor")
+    expect write_bytes("visitor", mark, 5m).bytes() == ""
+    found("ash")
+    expect receive("visitor") == "* The village of ash is founded."
+
+    (size, reply) =
+      each((512, "1. ash: 0 harvested, 0 fields"), (513, "Goodbye: that line is too long."))
+    connect("long")
+    expect send("long", "{mark}{"villages".pad_end(size)}") == reply
   })
 }
 
@@ -108,6 +161,8 @@ test "a shutdown doesn't wait for an idle player" {
 
 // ## Villages
 
+const wrong_login = "No: that name and password don't match.\nGoodbye: connect again to log in."
+
 test "a village survives a power failure" {
   with_server(() => {
     found("ash")
@@ -154,7 +209,7 @@ test "no name opens its own village, whichever letters are capitals" (seed: u32)
   with_server(() => {
     for client in ["player", "thief"] { connect(client) }
     _ = send("player", "found {password} {password}")
-    expect send("thief", "login {password} {password}") == "No: that name and password don't match."
+    expect send("thief", "login {password} {password}") == wrong_login
   })
 }
 
@@ -175,9 +230,10 @@ test "a wrong name or password ends the connection" {
   with_server(() => {
     found("ash")
     connect("thief")
-    reply =
-      write_bytes("thief", each("login ash Tumbling-barn\n", "login elm tumbling-barn\n"), 10s)
-    expect reply.bytes() == "No: that name and password don't match.\n\n"
+    login =
+      each("ash Tumbling-barn", "ash wrong-password", "elm tumbling-barn", "nobody wrong-password")
+    reply = write_bytes(each("thief", "ash"), "login {login}\n", 10s)
+    expect reply.bytes() == "{wrong_login}\n\n"
     expect reply.is_closed()
   })
 }
@@ -189,7 +245,7 @@ test "after five wrong passwords, even the right one has to wait a little" {
     found("ash")
     for guess in 0..5 {
       connect("thief {guess}")
-      expect send("thief {guess}", "login ash wild-guess-{guess}").ends_with("don't match.")
+      expect send("thief {guess}", "login ash wild-guess-{guess}") == wrong_login
     }
 
     expect status_after_login("ash") == locked_login
@@ -217,7 +273,7 @@ test "a village's password opens no other village" {
     connect("elm")
     _ = send("elm", "found elm another-secret")
     expect send("elm", "login elm another-secret").starts_with("Welcome back to elm.")
-    expect send("elm", "login ash another-secret") == "No: that name and password don't match."
+    expect send("elm", "login ash another-secret") == wrong_login
   })
 }
 
@@ -345,7 +401,7 @@ test "asking for a name that's taken neither signs in to that village nor change
       expect send("thief", line).starts_with("No: you need a village first")
     }
 
-    expect send("thief", "login ash another-secret") == "No: that name and password don't match."
+    expect send("thief", "login ash another-secret") == wrong_login
   })
 }
 
@@ -385,7 +441,7 @@ fn overheard_by_rival(password: Str) -> Text {
 
 test "nothing that a rival is sent depends on a village's password" {
   heard = overheard_by_rival("tumbling-barn")
-  expect heard.contains("ash harvests 6!") and heard.ends_with("don't match.\n\n")
+  expect heard.contains("ash harvests 6!") and heard.ends_with("{wrong_login}\n\n")
   expect overheard_by_rival("A much longer secret") == heard
 }
 
