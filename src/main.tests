@@ -124,6 +124,31 @@ test "a player may mistype, or send an empty line, and carry on" {
   })
 }
 
+test "whatever is sent, the server hangs up just when its reply ends with a goodbye" (seed: u32) {
+  set_time_limit(120s)
+  with_server(interval: "1h", () => {
+    var rng = random.new(seed)
+    verbs = ["help", "hlep", "quit", "login", "found", "try", "bank", "bank A2,", "{mark}map"]
+    rests = ["", "", " ash tumbling-barn", " ash wrong-password", " A1", " A1".repeat(200)]
+    found("ash")
+    for number in 0..4 {
+      client = "client {number}"
+      connect(client)
+      for _ in 0..5 {
+        line = verbs[rng.below(verbs.size)] + rests[rng.below(rests.size)]
+        reply = write_bytes(client, "{line}\n", 10s)
+        text = reply.bytes().utf8_lossy()
+        last_line = text.trim().lines().last() else ""
+        expect text.ends_with("\n\n") and reply.is_closed() == last_line.starts_with("Goodbye")
+        if reply.is_closed() {
+          expect not text.contains("Try: ") and not text.contains("no longer signed in")
+          break
+        }
+      }
+    }
+  })
+}
+
 test "the help and the rules fit a terminal" {
   with_server(() => {
     connect("visitor")
