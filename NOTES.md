@@ -48,5 +48,6 @@
 - There's room for two connections for each MB of the server's memory limit (`STET_MEMORY`), if it has the file descriptors. Later ones are told that it's full.
 - A line whose first word is `found` or `login`, and which doesn't succeed, leaves just that connection a visitor. That includes one that can't be read, or ends in `Error:`. If it was signed in and stays open, the reply ends with `You're no longer signed in as ash.`
 - A visitor may look and hear the news, and is dropped after 30 silent minutes. A village may have several connections, and gets no news of its own orders.
-- The connection closes after a wrong login, a line of over 512 bytes, two silent minutes partway through a line, or an unknown command that comes before any valid one.
+- The connection closes after a wrong login, a line of over 512 bytes, two silent minutes partway through a line, or an unknown command that comes before any valid one. Each is announced with a `Goodbye:` line. A client that opens as HTTP or TLS does is closed without a reply.
+- One byte-order mark at the very start of a connection is ignored, and isn't part of the first line.
 - A client that falls more than 100 events behind misses the oldest.

@@ -4,6 +4,7 @@ import ./village { Name }
 
 pub type Refusal =
   | unknown_command
+  | unknown_first_command
   | usage(Text)
   | bad_name
   | bad_password(Text)
@@ -30,6 +31,7 @@ pub type Refusal =
 pub fn Refusal.explanation(self) -> Text {
   match self {
     :unknown_command => "that isn't a command. Try: help"
+    :unknown_first_command => "that isn't a command."
     :usage(form) => "write it like this: {form}"
     :bad_name => "a name is 1 to {village.max_name_size} letters, from a to z."
     :bad_password(reason) => "{reason}."

@@ -18,6 +18,7 @@ import ./state { database, State }
 import ./village { Name }
 
 const max_line_size = 512
+const byte_order_mark = "\u{feff}"
 const time_per_tip = 400ms
 
 pub const options: listener.Options = listener.Options {
@@ -38,7 +39,8 @@ const greeting = """
 type Session {
   allowance: sign_in.Allowance,
   events_seen: Size,
-  village: Name? = none,  // This is none for a visitor.
+  village: Name? = none,     // This is none for a visitor.
+  is_at_start: Bool = true,  // A byte-order mark may still come.
   has_sent_command: Bool = false,
   is_over: Bool = false,
 }
@@ -67,8 +69,7 @@ pub fn handle_connection(edit connection: listener.Connection, allowance: sign_i
 
     more_news = session.send_news(edit connection)
     connection.mark_idle()  // A shutdown doesn't wait for a connection that is between requests.
-    line =
-      connection.read_line_or(max_line_size, more_news.key, () => more_news.is_due()) else continue
+    line = session.read_line(edit connection, more_news) else continue
     if line.trim().is_empty() { continue }
     reply = session.respond(connection, line)
     session.send_reply(edit connection, reply)
@@ -76,6 +77,26 @@ pub fn handle_connection(edit connection: listener.Connection, allowance: sign_i
     // A player may just watch.
     connection.idle_timeout = if session.village is none { options.idle_timeout } else { forever }
   }
+}
+
+// Returns none if there's no line yet, as when news comes first.
+fn Session.read_line(
+  edit self,
+  edit connection: listener.Connection,
+  more_news: saved_state.Watch,
+) -> List<u8>? {
+  // A limit of 1, with the room that's left for a CR, stops the read at three bytes, which may be a
+  // byte-order mark. A peek would hold up the news, and a wait for input can't be evicted.
+  limit = if @is_at_start { 1 } else { max_line_size }
+  line = connection.read_line_or(limit, more_news.key, () => more_news.is_due()) catch :too_long {
+    if not @is_at_start { fail listener.EndReason.too_long }
+    if connection.buffered().starts_with(byte_order_mark) { connection.skip(byte_order_mark.size) }
+    @is_at_start = false
+    return none
+  }
+
+  if line is not none { @is_at_start = false }
+  line
 }
 
 fn Session.send_reply(edit self, edit connection: listener.Connection, reply: Reply) {
@@ -149,17 +170,18 @@ fn Session.answer(edit self, connection: listener.Connection, line: [u8]) -> Rep
   request = protocol.parse(line) catch refusal {
     // A player may mistype, but a client that opens with something else may be speaking another
     // protocol, and its later lines mustn't run as commands.
-    if refusal is :unknown_command and not @has_sent_command { @is_over = true }
+    if refusal is :unknown_command and not @has_sent_command {
+      return @hang_up(:unknown_first_command, "connect again, and begin with help")
+    }
+
     return refuse(refusal)
   }
 
   @has_sent_command = true
   @carry_out(connection, request) catch e {
     match e {
-      Refusal(refusal) => {
-        if refusal is :wrong_login { @is_over = true }
-        refuse(refusal)
-      }
+      Refusal(:wrong_login) => @hang_up(:wrong_login, "connect again to log in")
+      Refusal(refusal) => refuse(refusal)
       error.Error(failure) => apologize(failure)
     }
   }
@@ -215,6 +237,11 @@ fn Session.signed_in(self) -> Name { @village else fail Refusal.not_signed_in }
 fn Session.status(self) -> Text { report.status(database.state(), @signed_in(), Clock.now()) }
 
 fn refuse(refusal: Refusal) -> Reply { Reply("No: {refusal.explanation()}") }
+
+fn Session.hang_up(edit self, refusal: Refusal, advice: Str) -> Reply {
+  @is_over = true
+  Reply("{refuse(refusal).text}\nGoodbye: {advice}.")
+}
 
 fn apologize(failure: error.Error) -> Reply {
   Log.line("a request failed: {failure}")
