@@ -1177,6 +1177,62 @@ test "a village's other connection gets a rival's news, but not its own" {
   })
 }
 
+const missed_news = "* You missed some news. Look at the forecast again."
+
+// Reads past any news, and returns the first line of the next reply.
+fn read_reply(edit connection: listener.Connection) -> Text {
+  loop {
+    first = connection.read_line(200).utf8_lossy()
+    while not connection.read_line(200).is_empty() {}
+    if not first.starts_with("* ") { return first }
+  }
+}
+
+// Founds a village on a new connection from that machine, and claims the plot two minutes from now.
+fn found_and_claim(machine: Str, name: Str, plot: Str) -> Text {
+  server = net.any_host(main_host().address())
+  host(machine).run_function(() => {
+    due = Clock.monotonic() + 2m
+    socket = net.connect(server, 8090)
+    var connection = listener.wrap_outgoing(socket.id(), 5m)
+    _ = read_reply(edit connection)
+    connection.send("found {name} tumbling-barn\n")
+    _ = read_reply(edit connection)
+    _ = tasks.sleep(due - Clock.monotonic())
+    connection.send("claim {plot}\n")
+    read_reply(edit connection)
+  })
+}
+
+test "when every village claims a field at once, a visitor hears all of it or is told that it hasn't" {
+  set_time_limit(120s)
+  count = each(50, 156)
+  settings = ["--listen", "0.0.0.0:8090", "--every", "1h", "--foundings", "60"]
+  scenarios.run(main, settings: settings, () => {
+    (receipts, _) = tasks.all(
+      () => tasks.map_index(count, number => {
+        plot = "{Char(u8(number % 13) + 'A')}{5 + number / 13}"
+        name = "{number}".bytes.map(digit => digit - '0' + 'a').utf8_lossy()
+        found_and_claim("school{number % 3}", name, plot)
+      }),
+      () => {
+        wait(90s)
+        connect("visitor")
+
+        // The claims queue up behind the first, and are saved together.
+        set_disk_fault(:slow(1s))
+      },
+    )
+    expect receipts.all(receipt => receipt.starts_with("You claimed "))
+
+    heard = write_bytes("visitor", "villages\n", 10s).bytes().utf8_lossy().lines()
+    claims = heard.count(line => line.contains(" claimed "))
+    expect if count == 50 { claims == 50 } else { 100 <= claims < 156 }
+    expect heard.count(line => line == missed_news) == Int(claims < count)
+    expect heard.last_items(21)[0].starts_with("1. a: ")
+  })
+}
+
 test "a silent visitor has 30 minutes, however much news there is" {
   with_server(interval: "3m", () => {
     connect("visitor")
