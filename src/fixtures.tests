@@ -4,6 +4,8 @@ import ./protocol
 import ./season
 import ./state { State }
 
+pub const missed_news = "* You missed some news. Look at the forecast again."
+
 pub fn at(label: Str) -> Plot { Plot.parse(label) else panic("there's no such plot") }
 
 pub fn orders_in(line: Str) -> List<Order> {

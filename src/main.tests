@@ -5,6 +5,7 @@ import server/scenarios {
   checkpoint, close, host, kill, main_host, move_clock, power_loss, run_command, send_sigterm,
   set_disk_fault, start, wait, write_bytes,
 }
+import ./fixtures { missed_news }
 
 with scenarios
 
@@ -1176,8 +1177,6 @@ test "a village's other connection gets a rival's news, but not its own" {
     expect receive("ash again") == "* elm leveled A1.\n* The lookout expects 0 grain for you."
   })
 }
-
-const missed_news = "* You missed some news. Look at the forecast again."
 
 // Reads past any news, and returns the first line of the next reply.
 fn read_reply(edit connection: listener.Connection) -> Text {

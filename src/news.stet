@@ -8,6 +8,9 @@ import ./village { Name }
 // A paced story is told a line at a time.
 pub data Story { lines: List<Text>, is_paced: Bool = false }
 
+// This stands in for events that are no longer kept.
+const gap = Story { lines: ["* You missed some news. Look at the forecast again."] }
+
 // Tells of the events after the first `seen`, and counts them in it. It stops when that reaches
 // `until`, or after a descent.
 pub fn stories(state: State, edit seen: Size, until: Size, viewer: Name?) -> List<Story> {
@@ -16,6 +19,11 @@ pub fn stories(state: State, edit seen: Size, until: Size, viewer: Name?) -> Lis
 
   // It catches up in the end, and doesn't run ahead.
   claim if old seen < until { old seen < seen <= until }
+
+  // No event is passed over without a word, unless it was the viewer's own doing.
+  claim every number in old seen..seen {
+    is_told(state.event(number), result, state.descent_after(old seen), viewer)
+  }
 
   if seen == until { return [] }
   next_descent = state.descent_after(seen)
@@ -29,6 +37,11 @@ pub fn stories(state: State, edit seen: Size, until: Size, viewer: Name?) -> Lis
   }
 
   told
+}
+
+spec fn is_told(event: Event?, told: [Story], next_descent: Descent, viewer: Name?) -> Bool {
+  kept = event else return told.has(gap)
+  if story(kept, next_descent, viewer) is some(each) { told.has(each) }
 }
 
 // Returns none for the viewer's own doings, which have their reply.
