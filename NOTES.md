@@ -21,6 +21,7 @@
 15. Looking ahead is free, changes nothing, and makes no news.
 16. My order counts only for the village that my connection's latest `found` or `login` named, and only if that succeeded.
 17. I'm never charged for a chute that's in the valley or points off the map.
+18. While I'm connected, I get all my news in order, or I'm told where some is missing.
 
 ## Other rules
 - The game's `rules` and `help` (src/manual.stet) give the die's motion, the prices, and when a village is deserted.
@@ -50,4 +51,4 @@
 - A visitor may look and hear the news, and is dropped after 30 silent minutes. A village may have several connections, and gets no news of its own orders.
 - The connection closes after a wrong login, a line of over 512 bytes, two silent minutes partway through a line, or an unknown command that comes before any valid one. Each is announced with a `Goodbye:` line. A client that opens as HTTP or TLS does is closed without a reply.
 - One byte-order mark at the very start of a connection is ignored, and isn't part of the first line.
-- A client that falls more than 100 events behind misses the oldest.
+- A client that falls more than 100 events behind misses the oldest, and gets `* You missed some news. Look at the forecast again.` once in their place, even if they were all its own village's doing. If some are missing on each side of a reply, it's told on each side.

@@ -29,8 +29,14 @@ pub fn stories(state: State, edit seen: Size, until: Size, viewer: Name?) -> Lis
   next_descent = state.descent_after(seen)
   var told = List<Story>()
   while seen < until {
+    invariant told.count(each => each.is_paced) == 0
+
     seen += 1
-    event = state.event(seen - 1) else continue
+    event = state.event(seen - 1) else {
+      if told.last() != gap { told.push(gap) }
+      continue
+    }
+
     each = story(event, next_descent, viewer) else continue
     told.push(each)
     if each.is_paced { break }

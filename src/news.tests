@@ -17,11 +17,11 @@ test "a client that's far behind hears the last 100 events in order, with the lo
   var seen: Size = 0, heard = List<Text>()
   while seen < state.event_count {
     for each in stories(state, edit seen, state.event_count, "ash") {
-      heard.push(if each.is_paced { each.lines[0] } else { each.lines[1] })
+      heard.push(if each.is_paced or each == gap { each.lines[0] } else { each.lines[1] })
     }
   }
 
-  expect heard == expected.last_items(100)
+  expect heard[0] == missed_news and heard[1..] == expected.last_items(100)
 }
 
 // Makes something happen, and returns the first line that ash should hear of it, if any.
