@@ -217,11 +217,38 @@ test "a password of 8 characters is enough, unless it's a common one" {
   })
 }
 
+const name_refusal = "No: the password can't be your village's name, which everyone sees."
+
 test "a village's name, which everyone is sent, can't be its password" {
   with_server(() => {
     connect("player")
-    expect send("player", "found stonewick stonewick")
-      == "No: the password can't be your village's name, which everyone sees."
+    expect send("player", "found stonewick stonewick") == name_refusal
+  })
+}
+
+const kelvin = "\u{212a}"
+
+test "a name that's spelled with the Kelvin sign can't be the password, though it can be in one" {
+  with_server(() => {
+    connect("player")
+    for password in ["{kelvin}irkwall", "{kelvin}IR{kelvin}WALL"] {
+      expect send("player", "found kirkwall {password}") == name_refusal
+    }
+
+    expect send("player", "found kirkwall {kelvin}irkwall-barn")
+      .starts_with("You founded kirkwall.")
+    expect send("player", "login kirkwall {kelvin}irkwall-barn").starts_with("Welcome back")
+  })
+}
+
+test "a password that only looks like the name is allowed, and the name doesn't open its village" {
+  with_server(() => {
+    for client in ["player", "thief"] { connect(client) }
+
+    // These have a long s and a full-width s.
+    password = each("\u{17f}tonewick", "\u{ff53}tonewick")
+    expect send("player", "found stonewick {password}").starts_with("You founded stonewick.")
+    expect send("thief", "login stonewick {each("stonewick", "Stonewick")}") == wrong_login
   })
 }
 
