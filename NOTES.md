@@ -42,7 +42,7 @@
 - Logging in isn't an order, so it doesn't keep a village from being deserted.
 - `villages` ranks by this season's harvest, and shows the first 20 and your own. Ties go by name there, but share a place in `status`.
 - The maps mark a rival's field with its first letter, but use `V` for v, which is a chute.
-- A name is 1 to 16 letters. A password is the rest of the line, has at least 8 characters, and isn't one of the commonest or the village's own name. Case matters only in a password.
+- A name is 1 to 16 letters. A password is the rest of the line, has at least 8 characters, and isn't one of the commonest, or one that the village's name would match in any mix of capitals. Passwords are compared in Unicode's NFC form, and these rules apply only at a founding. Case matters only in a password.
 - There's room for 10,000 villages, and one address may try to found 60 in an hour. Refused tries count. That limit is checked first, then the day's allowance, and then the password and the name. A restart resets both counts.
 - A founding that ends in `Error:` counts toward the day's allowance only if it may have been saved.
 - After five wrong passwords for a village from one address, its logins from there are refused for a while, even with the right one. Hundreds from several addresses can do that to every address that hasn't lately logged in to it. A login gets the same refusal if the server is too busy to check its password.

@@ -1,6 +1,7 @@
 // Gives a village a password, and checks it when its player comes back.
 import error
 import net
+import unicode
 import server/account
 import server/credentials
 import server/rate
@@ -68,7 +69,8 @@ pub fn found(address: Str, allowance: Allowance, name: Name, password: Str) {
 }
 
 fn hash_password(name: Name, password: Str) -> Text {
-  if password.equals_no_case_ascii(name) {
+  // The library hashes a password's NFC form, in which the Kelvin sign is a K.
+  if unicode.nfc(password).equals_no_case_ascii(name) {
     fail Refusal.bad_password("the password can't be your village's name, which everyone sees")
   }
 
