@@ -1,7 +1,7 @@
 # Notes
 
 ## Open questions
-- Is this what `forecast +N` should show past a season's end? Its ticket asks for today's fields and the uncrushed works, but they'll be gone by then, so that forecast would break rule 3. For just those descents it shows clear land, the path over it and no harvest. The reply has no extra line to say why.
+None.
 
 ## What must always hold
 1. The die never cheats: its faces follow from the way that it rolled, and opposite sides add up to seven.
@@ -26,6 +26,7 @@
 ## Other rules
 - The game's `rules` and `help` (src/manual.stet) give the die's motion, the prices, and when a village is deserted.
 - A season's length is announced only once it's saved. If a new or an old game's first save fails, replies say `Season 1's length hasn't been set yet.` until one succeeds. Until then `forecast +N` is refused if there's any field or work, since the lookout can't tell when they'll be cleared.
+- Past a season's end, `forecast +N` shows clear land, the path over it and no harvest, with no extra line to say why.
 - `forecast +N` marks a field as deserted only if it's deserted today.
 - If a descent is overdue when a game from before seasons opens, it's the first of season 1's descents.
 - A season's result is part of its last descent's telling, at the same pace. Only the ten results that `seasons` shows are kept.

@@ -11,7 +11,14 @@ A territory game on a TCP server. Every three minutes, a die the size of a barn 
 
 One address may found 5 villages in any 24 hours, and a refused founding doesn't count. `--foundings 30` changes that number, as for a classroom, and takes 1 to 1,000. Whatever it is, an address gets 60 tries in an hour.
 
-An address isn't a person. The limit can't stop someone who has several addresses, or who comes back each day, from taking a free field with each new village, and a restart resets the counts. People who share an address share its allowance, as they do behind one router or proxy, or in one IPv6 /48.
+### Limits
+
+- An address isn't a person. The allowance can't stop someone who has several addresses, or who comes back each day, and a restart resets the counts.
+- Each extra village brings one person 8 more labor, and a free field every season. With enough villages, they can take all the land.
+- People who share an address share its allowance, as they do behind one router or proxy, or in one IPv6 /48.
+- Someone who shares your address can keep your logins from there locked, by sending wrong passwords for your village.
+- On a private network, one address can fill the server.
+- A telnet client has to send plain lines, with no option bytes.
 
 ## Playing
 
