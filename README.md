@@ -44,11 +44,11 @@ The die was going to miss your field. The first plan would bring it there with a
      8 |  .    .    .   @4    .
      9 |  .    .    .   @6*   .
 
-You have 8 labor for each descent, and it pays to keep some back, since a rival can turn the die above you. `help` lists the commands, and `rules` says exactly how the die rolls and what land costs. Come back later with `login ash tumbling-barn`.
+You have 8 labor for each descent, and it pays to keep some back, since a rival can turn the die above you. `help` lists the commands, and `rules` says exactly how the die rolls and what land costs. Come back later with `login ash tumbling-barn`. A `login` or a `found` that doesn't succeed signs that connection out, so the orders after it are refused.
 
 A field is bought for many descents, so look further ahead first. `forecast +1` shows the descent after the coming one, and so on up to `forecast +12`, which with `forecast` covers every entry column. It's free, and visitors may use it. The lookout supposes that nobody gives an order: each descent in between crushes the works that it meets and leaves the die as it comes to rest. If the season ends in between, the map shows clear land, and nobody harvests.
 
-Each reply ends with an empty line. A refusal begins with `No:`, and a fault in the server with `Error:`. Lines that begin with `* ` are news: rivals' orders, and each descent, tip by tip.
+Each reply ends with an empty line. A refusal begins with `No:`, and a fault in the server with `Error:`. Lines that begin with `* ` are news: rivals' orders, and each descent, tip by tip. If you fall over 100 events behind, a line says where you missed some. A mistyped first command or a wrong login ends the connection, with a line that begins `Goodbye:`.
 
 ## Seasons
 
@@ -90,7 +90,7 @@ Orders, foundings and the timekeeper, which is the server's task that lets the d
 
 - Orders are accepted just when each is allowed and the village can pay for them all. Each is then carried out at its listed price, and no other plot changes.
 - The village pays that total, and nobody else pays. It's then still playing, and not deserted, for 1,000 descents.
-- No village pays for a bank on the plot where the next descent enters.
+- No village pays for a bank on the plot where the next descent enters, or for a chute that's in the valley or points off the map.
 - An order never changes what stands on the field of a rival who's still playing.
 - The saved game accepts any free name, up to 10,000 villages. Founding a village changes no other, and doesn't touch the mountain.
 - When the timekeeper finds a descent due, the die rolls once, and the next is set for an interval later. A descent is brought forward only if it's more than an interval away.
@@ -105,9 +105,15 @@ Looking further ahead (src/foresight.stet):
 Signing in (src/talk.stet, src/sign_in.stet and src/main.stet):
 
 - A connection gives orders only for a village that it has founded or logged in to, and a login succeeds only if the password check in Stet's library does.
+- Answering a line that asks to sign in leaves the connection with no village but one that this line opened. No other line signs it out, and an order counts only for the village that it then has. Telling which lines ask, and reading the name in them, is only tested.
 - A founding is saved only if, by the library's counts, the address has a try and a founding left. Once saved, it's counted.
 - A new village keeps the library's hash of the password that was given.
 - Only a login's check asks a village for its password's hash, which is private to src/village.stet.
+
+The news (src/news.stet):
+
+- Each batch that's made for a client has the news of every event that it covers, apart from the village's own doings, or says that some was missed. Its order, where that line stands, and sending it are only tested.
+- A client who's behind is caught up one descent at a time.
 
 ### Where the proofs stop
 
@@ -115,7 +121,7 @@ Signing in (src/talk.stet, src/sign_in.stet and src/main.stet):
 - They cover calls that return. Only the die's route is proved never to panic. A change that panics saves nothing.
 - The claims share the grid and its heights with the code, and the subtraction that gives a village's harvest this season.
 - They say what an order, a founding or a descent does. They don't say that a typed command, or an option such as `--season`, leads to the right one.
-- They end before a reply is put into words. Of the news, they say only that a client who's behind is caught up one descent at a time.
+- They don't cover the words of a reply or of the news. The claim on the news shares with the code which events are a village's own.
 
 ## What's only tested
 
@@ -124,7 +130,10 @@ Signing in (src/talk.stet, src/sign_in.stet and src/main.stet):
 - Parsing, and what the maps, receipts, status, ranking, results and news say, including the descents that are left. Generated games on the server hold the status and the news to the receipts and the forecast's map.
 - That `forecast +N` draws the mountain that was foreseen for that descent. Generated games hold each of the 12 to the descent that then comes.
 - That replies and news come in the order of events, and that the lookout's last word before a descent is what it pays.
+- That missed news is announced once at each gap, and nowhere else.
+- That a reply says when it signs a connection out or hangs up, and that a byte-order mark at the start is ignored.
 - That a password opens its own village and no other, and that nothing a rival is sent depends on it. How long a reply takes isn't compared.
+- That a village's name can't be made its password.
 - The limits on passwords, lines, silence and tries at founding, and what a locked login is told.
 - That each address gets just its allowance in any 24 hours, however many connections ask at once, and that refused foundings don't count.
 - That a full server has the memory for everyone that it let in (test/full_house.sh).
