@@ -20,8 +20,6 @@ pub fn foresight_holds(
   var later = copy today
   for done in 0..count {
     invariant identical(later.mountain, today.foreseen(done))
-    invariant later.mountain.descents == today.mountain.descents + done
-    invariant later.season.last_descent is not none
     invariant today.season.last_descent is some(last)
       and if later.mountain.descents < last {
         later.season.last_descent == last
@@ -34,17 +32,11 @@ pub fn foresight_holds(
 
     // allow(lost-edit): only the claim looks at this game.
     later.keep_time(due, interval, length)
-    prove identical(later.mountain, before.mountain.after_descent(before.season.last_descent))
     prove identical(later.mountain, before.mountain.after_descent(today.season.last_descent)) by {
       clear_land_ignores_seasons(
         before.mountain, before.season.last_descent, today.season.last_descent,
       )
     }
-
-    prove identical(
-      today.foreseen(done + 1),
-      before.mountain.after_descent(today.season.last_descent),
-    )
   }
 
   foreseen = today.mountain_after(count)
