@@ -6,12 +6,9 @@ import server/scenarios {
   set_disk_fault, start, wait, write_bytes,
 }
 import ./fixtures { missed_news }
+import ./scenes/server { start_server, with_server, with_stopped_server }
 
 with scenarios
-
-fn with_server(interval: Str = "30s", scenario: fn()) {
-  scenarios.run(main, settings: ["--listen", "127.0.0.1:8090", "--every", interval], scenario)
-}
 
 // Returns what arrives on the named connection within a second. The first use of a name opens it.
 fn receive(client: Str) -> Text { write_bytes(client, "", 1s).bytes().utf8_lossy().trim_end() }
@@ -28,11 +25,6 @@ fn send(client: Str, line: Str) -> Text {
 fn found(name: Str) {
   connect(name)
   expect send(name, "found {name} tumbling-barn").starts_with("You founded {name}.")
-}
-
-// For clients on other simulated machines, each of which has an address of its own.
-fn with_open_server(scenario: fn()) {
-  scenarios.run(main, settings: ["--listen", "0.0.0.0:8090", "--every", "1000h"], scenario)
 }
 
 // Sends a line on a new connection from that machine, and returns the first line of its reply.
@@ -102,7 +94,7 @@ test "a byte-order mark isn't ignored after anything else" {
 }
 
 test "a byte-order mark counts toward neither a line's length nor its two minutes" {
-  with_server(interval: "1h", () => {
+  with_server("--every 1h", () => {
     connect("visitor")
     expect write_bytes("visitor", mark, 5m).bytes() == ""
     found("ash")
@@ -127,7 +119,7 @@ test "a player may mistype, or send an empty line, and carry on" {
 
 test "whatever is sent, the server hangs up just when its reply ends with a goodbye" (seed: u32) {
   set_time_limit(120s)
-  with_server(interval: "1h", () => {
+  with_server("--every 1h", () => {
     var rng = random.new(seed)
     verbs = ["help", "hlep", "quit", "login", "found", "try", "bank", "bank A2,", "{mark}map"]
     rests = ["", "", " ash tumbling-barn", " ash wrong-password", " A1", " A1".repeat(200)]
@@ -166,7 +158,7 @@ test "a line that's too long ends the connection" {
 }
 
 test "a player who stops partway through a line has two minutes" {
-  with_server(interval: "1h", () => {
+  with_server("--every 1h", () => {
     found("ash")
     expect write_bytes("ash", "sta", 115s).bytes() == ""
     wait(10s)
@@ -310,7 +302,7 @@ test "after five wrong passwords, even the right one has to wait a little" {
 test "whoever's guesses lock a login, the refusal blames nobody" {
   set_time_limit(120s)
   (thieves, player) = each((60, "home"), (1, "thief0"))
-  with_open_server(() => {
+  with_server("--every 1000h", host: "0.0.0.0", () => {
     found("ash")
     for guess in 0..5 * thieves {
       _ = send_from("thief{guess / 5}", "login ash wild-guess-{guess}")
@@ -347,7 +339,7 @@ fn signing_out(name: Str, refusal: Str) -> Text {
 }
 
 test "an order that follows a locked login counts for no village" {
-  with_server(interval: "1h", () => {
+  with_server("--every 1h", () => {
     found("elm")
     for guess in 0..5 {
       connect("thief {guess}")
@@ -364,7 +356,7 @@ test "an order that follows a locked login counts for no village" {
 }
 
 test "a refused founding or login signs out just its own connection, and says so once" {
-  with_server(interval: "1h", () => {
+  with_server("--every 1h", () => {
     for name in ["elm", "ash"] { found(name) }
     _ = status_after_login("ash")
     expect send("ash", "found elm tumbling-barn")
@@ -399,7 +391,7 @@ test "whatever a connection sends, its order counts only for the village that it
   seed: u32,
 ) {
   set_time_limit(120s)
-  with_allowance("1000", () => {
+  with_server("--foundings 1000", () => {
     var rng = random.new(seed), current: Text? = "ash"
     for name in ["elm", "ash"] { found(name) }
     connect("visitor")
@@ -435,7 +427,7 @@ test "whatever a connection sends, its order counts only for the village that it
 }
 
 test "a connection that's been signed out has a visitor's 30 silent minutes" {
-  with_server(interval: "1h", () => {
+  with_server("--every 1h", () => {
     found("ash")
     _ = send("ash", "login elm")
     wait(29m)
@@ -519,10 +511,6 @@ test "one address can't found villages without end" {
 
 const days_refusal = "No: your address has founded all the villages that it may in a day."
 
-fn with_allowance(allowance: Str, scenario: fn()) {
-  scenarios.run(main, settings: ["--listen", "127.0.0.1:8090", "--foundings", allowance], scenario)
-}
-
 fn found_on(client: Str, names: [Text]) {
   for name in names {
     expect send(client, "found {name} tumbling-barn").starts_with("You founded {name}.")
@@ -530,7 +518,7 @@ fn found_on(client: Str, names: [Text]) {
 }
 
 test "an address may found five villages in a day, and can still play after that" {
-  with_server(interval: "100h", () => {
+  with_server("--every 100h", () => {
     connect("player")
     found_on("player", ["ash", "birch", "cedar", "dale", "elm"])
     expect send("player", "found fir tumbling-barn") == signing_out("elm", days_refusal)
@@ -561,7 +549,7 @@ test "a refused founding doesn't count" {
 }
 
 test "when ten ask at once for an allowance of two, two get a village" {
-  with_allowance("2", () => {
+  with_server("--foundings 2", () => {
     names = "abcdefghij".char_list().map(letter => "{letter}")
     for name in names { connect(name) }
     replies =
@@ -573,14 +561,14 @@ test "when ten ask at once for an allowance of two, two get a village" {
 }
 
 test "the server doesn't start with an allowance outside 1 to 1,000" {
-  scenarios.run(main, autostart: false, () => {
+  with_stopped_server(() => {
     ended = run_command("--listen 127.0.0.1:8090 --foundings {each("0", "1001", "-1", "many")}")
     expect ended.exit_code == 2 and ended.stderr.contains("--foundings") and ended.stdout == ""
   })
 }
 
 test "the hour's limit on tries comes before the day's, and counts the day's refusals" {
-  with_allowance("1", () => {
+  with_server("--foundings 1", () => {
     found("ash")
     expect send("ash", "found elm tumbling-barn") == signing_out("ash", days_refusal)
     for _ in 0..58 {
@@ -594,7 +582,7 @@ test "the hour's limit on tries comes before the day's, and counts the day's ref
 
 test "the largest allowance is exact, and each founding counts for just 24 hours" {
   set_time_limit(120s)
-  with_allowance("1000", () => {
+  with_server("--foundings 1000", () => {
     connect("school")
     names = List.filled_by(1_000, n => "{n}".bytes.map(digit => digit - '0' + 'a').utf8_lossy())
     for group in names.chunks(50) {
@@ -611,7 +599,7 @@ test "the largest allowance is exact, and each founding counts for just 24 hours
 }
 
 test "setting the clock doesn't restore an allowance" {
-  with_allowance("1", () => {
+  with_server("--foundings 1", () => {
     found("ash")
     move_clock(each(-25h, 25h))
     expect send("ash", "found elm tumbling-barn") == signing_out("ash", days_refusal)
@@ -619,7 +607,7 @@ test "setting the clock doesn't restore an allowance" {
 }
 
 test "a founding counts even if its player hangs up before it's saved" {
-  with_allowance("1", () => {
+  with_server("--foundings 1", () => {
     for client in ["ash", "elm"] { connect(client) }
     set_disk_fault(:slow(1s))
     expect write_bytes("ash", "found ash tumbling-barn\n", 1ms).bytes() == ""
@@ -639,7 +627,7 @@ test "a founding that ends in an error counts just if it may have been saved" {
       days_refusal,
     ),
   )
-  with_allowance("1", () => {
+  with_server("--foundings 1", () => {
     connect("player")
     set_disk_fault(fault)
     expect send("player", "found ash tumbling-barn").starts_with(apology)
@@ -662,7 +650,7 @@ fn found_at_once(machine: Str, names: [Text], seed: u32) -> Int {
 
 test "however its requests come, each address gets just five villages in any 24 hours" (seed: u32) {
   set_time_limit(120s)
-  with_open_server(() => {
+  with_server("--every 1000h", host: "0.0.0.0", () => {
     found("ash")
     var rng = random.new(seed), hour = 0, founded = List<(Text, Int)>()
     for round in "abcdef".chars {
@@ -768,7 +756,7 @@ test "a bank where the die enters can be leveled" {
 const valley_refusal = "No: the die stops on F16, so a chute there can't turn it."
 
 test "a chute in the valley or off the map is refused and costs nothing, but others are allowed" {
-  with_server(interval: "1h", () => {
+  with_server("--every 1h", () => {
     found("ash")
     bare_map = send("ash", "map")
     for (line, refusal) in [
@@ -788,7 +776,7 @@ test "a chute in the valley or off the map is refused and costs nothing, but oth
 }
 
 test "a chute that can't work is refused as that, even on a rival's field or a plot that's built on" {
-  with_server(interval: "1h", () => {
+  with_server("--every 1h", () => {
     for name in ["birch", "ash"] { found(name) }
     _ = send("birch", "claim A5, bank F16")
     expect send("ash", "dig A5 west")
@@ -816,7 +804,7 @@ test "two connections can't spend the same labor" {
 
 test "whatever fails, orders are built and paid for together, and confirmed ones are kept" {
   // Recovering can take a minute, and a descent in that time would restore the labor.
-  with_server(interval: "1h", () => {
+  with_server("--every 1h", () => {
     found("ash")
     reply = simulate(() => send("ash", "dig A5 east, bank B5"))
 
@@ -833,7 +821,7 @@ test "whatever fails, orders are built and paid for together, and confirmed ones
 }
 
 test "while nobody gives an order, the works, the labor and the next descent stay as they are" {
-  with_server(interval: "1h", () => {
+  with_server("--every 1h", () => {
     names = ["ash", "birch", "cedar", "dale", "elm"]
     started = checkpoint().at
     for name in names {
@@ -889,7 +877,7 @@ test "the die rolls on time, and pays what was forecast" {
 }
 
 test "the die rolls every three minutes by default" {
-  scenarios.run(main, settings: ["--listen", "127.0.0.1:8090"], () => {
+  with_server(options: "", () => {
     connect("visitor")
     wait(178s)
     expect send("visitor", "forecast").starts_with("Descent 1 ")
@@ -920,7 +908,7 @@ test "a clock that's set back delays the die by a minute at most, if the interva
 }
 
 test "a chute that's dug as the die rolls counts wholly for that descent or for the next" {
-  with_server(interval: "1h", () => {
+  with_server("--every 1h", () => {
     found("ash")
     _ = send("ash", "claim F8")
     set_disk_fault(:slow(200ms))
@@ -1026,7 +1014,7 @@ fn claim_l6_and_c7() {
 }
 
 test "a visitor can see the descent after the coming one" {
-  with_server(interval: "3m", () => {
+  with_server("--every 3m", () => {
     connect("visitor")
     expect send("visitor", "help").contains("\nforecast +2 ")
     forecast = send("visitor", "forecast +1")
@@ -1046,7 +1034,7 @@ test "a visitor can see the descent after the coming one" {
 }
 
 test "looking ahead shows one descent's harvest, and is free, changes nothing and makes no news" {
-  with_server(interval: "1h", () => {
+  with_server("--every 1h", () => {
     claim_l6_and_c7()
     coming = send("ash", "forecast").lines()[..20].join("\n")
     expect coming.ends_with("\nHarvest: nothing for anyone.")
@@ -1101,7 +1089,7 @@ test "a chute is on the map of the later descent that meets it, and on none afte
 }
 
 test "once a descent has begun, even during its telling, the lookout counts from the next" {
-  with_server(interval: "1h", () => {
+  with_server("--every 1h", () => {
     claim_l6_and_c7()
     _ = receive("ash")
     move_clock(1h)
@@ -1177,7 +1165,7 @@ test "an order given during the telling is for the next descent, and its news sk
 }
 
 test "an order that's saved together with a descent is answered with that descent's harvest" {
-  with_server(interval: "1h", () => {
+  with_server("--every 1h", () => {
     for name in ["ash", "elm"] { found(name) }
     _ = send("elm", "claim E5")
 
@@ -1233,8 +1221,7 @@ fn found_and_claim(machine: Str, name: Str, plot: Str) -> Text {
 test "when every village claims a field at once, a visitor hears all of it or is told that it hasn't" {
   set_time_limit(120s)
   count = each(50, 156)
-  settings = ["--listen", "0.0.0.0:8090", "--every", "1h", "--foundings", "60"]
-  scenarios.run(main, settings: settings, () => {
+  with_server("--every 1h --foundings 60", host: "0.0.0.0", () => {
     (receipts, _) = tasks.all(
       () => tasks.map_index(count, number => {
         plot = "{Char(u8(number % 13) + 'A')}{5 + number / 13}"
@@ -1260,7 +1247,7 @@ test "when every village claims a field at once, a visitor hears all of it or is
 }
 
 test "a silent visitor has 30 minutes, however much news there is" {
-  with_server(interval: "3m", () => {
+  with_server("--every 3m", () => {
     connect("visitor")
     for _ in 0..3 { wait(590s) }
     expect receive("visitor").ends_with("a new forecast.")
@@ -1270,7 +1257,7 @@ test "a silent visitor has 30 minutes, however much news there is" {
 }
 
 test "a silent visitor is dropped in the end, but a player may watch for good" {
-  with_server(interval: "10m", () => {
+  with_server("--every 10m", () => {
     found("ash")
     connect("visitor")
     wait(35m)
@@ -1280,17 +1267,6 @@ test "a silent visitor is dropped in the end, but a player may watch for good" {
 }
 
 // ## Seasons
-
-fn season_settings(length: Int) -> List<Text> {
-  ["--listen", "127.0.0.1:8090", "--every", "1h", "--season", "{length}"]
-}
-
-fn with_seasons(length: Int, scenario: fn()) {
-  scenarios.run(main, autostart: false, () => {
-    start(season_settings(length))
-    scenario()
-  })
-}
 
 // Returns the rest of the news that the client has coming.
 fn skip_telling(client: Str) -> Text { write_bytes(client, "\n", 1s).bytes().utf8_lossy().trim() }
@@ -1303,10 +1279,10 @@ fn hear_descent(client: Str) -> Text {
 }
 
 test "a season has 100 descents by default, as even the first visitor to a slow server is told" {
-  scenarios.run(main, autostart: false, () => {
+  with_stopped_server(() => {
     set_disk_fault(:slow(200ms))
     since = checkpoint()
-    start(["--listen", "127.0.0.1:8090"])
+    start_server(options: "")
     scenarios.wait_for(1m, () => since.output().contains("listening on"))
     connect("visitor")
     expect send("visitor", "forecast").ends_with("\nSeason 1 has 100 descents left.")
@@ -1314,7 +1290,7 @@ test "a season has 100 descents by default, as even the first visitor to a slow 
 }
 
 test "the server doesn't start with a season outside 1 to 10,000" {
-  scenarios.run(main, autostart: false, () => {
+  with_stopped_server(() => {
     ended =
       run_command("--listen 127.0.0.1:8090 --season {each("0", "10001", "-1", "1.5", "long")}")
     expect ended.exit_code == 2 and ended.stderr.contains("--season") and ended.stdout == ""
@@ -1322,7 +1298,7 @@ test "the server doesn't start with a season outside 1 to 10,000" {
 }
 
 test "each reply that says when the die rolls then says how many descents are left" {
-  with_seasons(2, () => {
+  with_server("--every 1h --season 2", () => {
     found("ash")
     for left in ["1 has 2 descents", "1 has 1 descent", "2 has 2 descents"] {
       for line in ["status", "forecast", "try bank B9", "login ash tumbling-barn"] {
@@ -1336,10 +1312,10 @@ test "each reply that says when the die rolls then says how many descents are le
 }
 
 test "a restart with another length affects only later seasons" {
-  with_seasons(3, () => {
+  with_server("--every 1h --season 3", () => {
     connect("early")
     _ = hear_descent("early")
-    start(season_settings(1))
+    start_server("--every 1h --season 1")
     connect("late")
     for left in ["1 has 2 descents", "1 has 1 descent", "2 has 1 descent", "3 has 1 descent"] {
       expect send("late", "forecast").ends_with("\nSeason {left} left.")
@@ -1359,7 +1335,7 @@ fn play_until_last_descent() {
 }
 
 test "a season's last descent pays, and then the land and the grain are gone" {
-  with_seasons(2, () => {
+  with_server("--every 1h --season 2", () => {
     connect("visitor")
     bare_map = send("visitor", "map")
     play_until_last_descent()
@@ -1379,7 +1355,7 @@ test "a season's last descent pays, and then the land and the grain are gone" {
 }
 
 test "in the next season a first field is free again, and the die carries on" {
-  with_seasons(2, () => {
+  with_server("--every 1h --season 2", () => {
     play_until_last_descent()
     _ = hear_descent("ash")
     expect send("birch", "try claim F8").starts_with("Suppose you claimed F8, for free.")
@@ -1399,7 +1375,7 @@ test "in the next season a first field is free again, and the die carries on" {
 }
 
 test "everyone hears who harvested most, however much they spent, right after the last descent" {
-  with_seasons(2, () => {
+  with_server("--every 1h --season 2", () => {
     play_until_last_descent()
     connect("visitor")
     for heard in [hear_descent("ash"), skip_telling("birch"), skip_telling("visitor")] {
@@ -1416,7 +1392,7 @@ test "everyone hears who harvested most, however much they spent, right after th
 }
 
 test "villages that tie each win, counting the last descent" {
-  with_seasons(2, () => {
+  with_server("--every 1h --season 2", () => {
     for (name, plot) in [("birch", "F7"), ("ash", "L6"), ("cedar", "F6"), ("dale", "A5")] {
       found(name)
       _ = send(name, "claim {plot}")
@@ -1440,7 +1416,7 @@ test "villages that tie each win, counting the last descent" {
 }
 
 test "a season with no harvest has no winner, and an order during its telling is for the next" {
-  with_seasons(1, () => {
+  with_server("--every 1h --season 1", () => {
     found("ash")
     move_clock(1h)
     expect receive("ash") == "* The ridge rumbles. Descent 1 begins!"
@@ -1465,7 +1441,7 @@ test "a season with no harvest has no winner, and an order during its telling is
 }
 
 test "the latest ten seasons that were won are listed, newest first" {
-  with_seasons(1, () => {
+  with_server("--every 1h --season 1", () => {
     found("ash")
     var heard = List<Text>()
     for _ in 0..12 {
@@ -1483,7 +1459,7 @@ test "the latest ten seasons that were won are listed, newest first" {
 }
 
 test "the lookout sees the fields and works up to a season's last descent, and clear land after it" {
-  with_seasons(2, () => {
+  with_server("--every 1h --season 2", () => {
     claim_l6_and_c7()
     _ = send("birch", "dig C2 east")
     last = send("ash", "forecast +1")
@@ -1518,7 +1494,7 @@ fn expect_one_ending() {
 
 test "whenever the server is killed near a season's last descent, the season ends once" {
   set_time_limit(120s)
-  with_seasons(2, () => {
+  with_server("--every 1h --season 2", () => {
     play_until_last_descent()
     set_disk_fault(:slow(200ms), optional: true)
     move_clock(1h)
@@ -1533,7 +1509,7 @@ test "whenever the server is killed near a season's last descent, the season end
 
 test "whatever fails during a season's last descent, the season ends once" {
   set_time_limit(120s)
-  with_seasons(2, () => {
+  with_server("--every 1h --season 2", () => {
     play_until_last_descent()
     move_clock(1h - 3s)
     simulate(() => wait(3s))
@@ -1543,7 +1519,7 @@ test "whatever fails during a season's last descent, the season ends once" {
 }
 
 test "a claim that races a season's end is wholly in that season or in the next" {
-  with_seasons(1, () => {
+  with_server("--every 1h --season 1", () => {
     for name in ["ash", "elm"] { found(name) }
     set_disk_fault(:slow(200ms))
     move_clock(1h)
@@ -1650,7 +1626,7 @@ fn close_books(edit players: [Books], number: Int) {
 test "over several descents and a power failure, players get just what they were told" (seed: u32) {
   set_time_limit(120s)
   length = each(2, 100)
-  with_seasons(length, () => {
+  with_server("--every 1h --season {length}", () => {
     var rng = random.new(seed)
     var players = [Books { name: "ash" }, Books { name: "elm" }]
     for books in players { found(books.name) }
@@ -1687,7 +1663,7 @@ test "over several descents and a power failure, players get just what they were
 
 test "if nobody gives an order, the next 12 descents are just as the lookout foresaw" (seed: u32) {
   set_time_limit(120s)
-  with_seasons(each(5, 100), () => {
+  with_server("--every 1h --season {each(5, 100)}", () => {
     var rng = random.new(seed)
     for name in ["ash", "elm"] {
       found(name)
@@ -1736,7 +1712,7 @@ fn check_transcript(name: Str, transcript: Str) {
 
 test "however requests race the die, replies and news come in the order of events" (seed: u32) {
   set_time_limit(120s)
-  with_server(interval: "1h", () => {
+  with_server("--every 1h", () => {
     var rng = random.new(seed), transcripts = Map<Text, Text>()
     names = ["ash", "elm"]
     for name in names { found(name) }
