@@ -3,6 +3,7 @@ import ./order { Order }
 import ./protocol
 import ./season
 import ./state { State }
+import ./village { Name }
 
 pub const missed_news = "* You missed some news. Look at the forecast again."
 
@@ -11,6 +12,12 @@ pub fn at(label: Str) -> Plot { Plot.parse(label) else panic("there's no such pl
 pub fn orders_in(line: Str) -> List<Order> {
   :give(orders) = protocol.parse(line) else panic("those aren't orders")
   orders
+}
+
+// Spells a number up to 9,999 in letters, so that the names sort as the numbers do: 12 is "aabc".
+pub fn numbered_name(number: Int) -> Name {
+  Name.of(number.zero_pad(4).bytes.map(digit => digit - '0' + 'a').utf8_lossy())
+    else panic("that isn't a name")
 }
 
 pub fn two_villages() -> State {

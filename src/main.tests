@@ -5,42 +5,14 @@ import server/scenarios {
   checkpoint, close, host, kill, main_host, move_clock, power_loss, run_command, send_sigterm,
   set_disk_fault, start, wait, write_bytes,
 }
-import ./fixtures { missed_news }
+import ./fixtures { missed_news, numbered_name }
+import ./scenes/clients {
+  ask, connect, connect_as, connect_from, found, found_on, hear_descent, receive, send, send_from,
+  skip_telling,
+}
 import ./scenes/server { start_server, with_server, with_stopped_server }
 
 with scenarios
-
-// Returns what arrives on the named connection within a second. The first use of a name opens it.
-fn receive(client: Str) -> Text { write_bytes(client, "", 1s).bytes().utf8_lossy().trim_end() }
-
-fn connect(client: Str) { expect receive(client).starts_with("THE MOUNTAIN DIE\n") }
-
-// Sends a line, and returns its reply without any news. It's empty if there wasn't one.
-fn send(client: Str, line: Str) -> Text {
-  output = write_bytes(client, "{line}\n", 10s).bytes().utf8_lossy()
-  output.lines().filter(each => not each.starts_with("* ")).join("\n").trim()
-}
-
-// Founds a village, on a connection of the same name.
-fn found(name: Str) {
-  connect(name)
-  expect send(name, "found {name} tumbling-barn").starts_with("You founded {name}.")
-}
-
-// Sends a line on a new connection from that machine, and returns the first line of its reply.
-fn send_from(machine: Str, line: Str) -> Text {
-  server = net.any_host(main_host().address())
-  host(machine).run_function(() => {
-    socket = net.connect(server, 8090)
-    var connection = listener.wrap_outgoing(socket.id(), 1m)
-    while not connection.read_line(200).is_empty() {}
-    connection.send("{line}\n")
-    loop {
-      reply = connection.read_line(200).utf8_lossy()
-      if not reply.is_empty() and not reply.starts_with("* ") { return reply }
-    }
-  })
-}
 
 // ## Connections
 
@@ -293,7 +265,8 @@ test "after five wrong passwords, even the right one has to wait a little" {
       expect send("thief {guess}", "login ash wild-guess-{guess}") == wrong_login
     }
 
-    expect status_after_login("ash") == locked_login
+    connect("ash again")
+    expect send("ash again", "login ash tumbling-barn") == locked_login
     wait(2s)
     expect send("ash again", "login ash tumbling-barn").starts_with("Welcome back to ash.")
   })
@@ -327,7 +300,7 @@ test "a connection that signs in again gives orders only for the later village" 
     for name in ["ash", "elm"] { found(name) }
     _ = send("ash", each("login elm tumbling-barn", "found oak tumbling-barn"))
     expect send("ash", "bank A1").starts_with("You banked A1")
-    expect status_after_login("ash").contains(" 8 labor")
+    expect connect_as("ash again", village: "ash").contains(" 8 labor")
   })
 }
 
@@ -358,7 +331,7 @@ test "an order that follows a locked login counts for no village" {
 test "a refused founding or login signs out just its own connection, and says so once" {
   with_server("--every 1h", () => {
     for name in ["elm", "ash"] { found(name) }
-    _ = status_after_login("ash")
+    _ = connect_as("ash again", village: "ash")
     expect send("ash", "found elm tumbling-barn")
       == "No: a village already has that name.\nYou're no longer signed in as ash."
     expect send("ash", "found elm tumbling-barn") == "No: a village already has that name."
@@ -511,16 +484,10 @@ test "one address can't found villages without end" {
 
 const days_refusal = "No: your address has founded all the villages that it may in a day."
 
-fn found_on(client: Str, names: [Text]) {
-  for name in names {
-    expect send(client, "found {name} tumbling-barn").starts_with("You founded {name}.")
-  }
-}
-
 test "an address may found five villages in a day, and can still play after that" {
   with_server("--every 100h", () => {
     connect("player")
-    found_on("player", ["ash", "birch", "cedar", "dale", "elm"])
+    for name in ["ash", "birch", "cedar", "dale", "elm"] { found_on("player", name) }
     expect send("player", "found fir tumbling-barn") == signing_out("elm", days_refusal)
     expect send("player", "found ash short") == days_refusal
     expect send("player", "login elm tumbling-barn").starts_with("Welcome back to elm.")
@@ -543,7 +510,7 @@ test "a refused founding doesn't count" {
       == signing_out("ash", "No: a village already has that name.")
     expect send("ash", "found birch short").starts_with("No: the password is too short.")
     expect send("ash", "found stonewick stonewick").starts_with("No: the password can't be your")
-    found_on("ash", ["birch", "cedar", "dale", "elm"])
+    for name in ["birch", "cedar", "dale", "elm"] { found_on("ash", name) }
     expect send("ash", "found fir tumbling-barn") == signing_out("elm", days_refusal)
   })
 }
@@ -584,17 +551,17 @@ test "the largest allowance is exact, and each founding counts for just 24 hours
   set_time_limit(120s)
   with_server("--foundings 1000", () => {
     connect("school")
-    names = List.filled_by(1_000, n => "{n}".bytes.map(digit => digit - '0' + 'a').utf8_lossy())
+    names = List.filled_by(1_000, number => numbered_name(number))
     for group in names.chunks(50) {
-      found_on("school", group)
+      for name in group { found_on("school", name) }
       wait(1h, jumps: 1)
     }
 
     wait(3h + 55m, jumps: 1)
-    expect send("school", "found oak tumbling-barn") == signing_out("jjj", days_refusal)
+    expect send("school", "found oak tumbling-barn") == signing_out("ajjj", days_refusal)
     wait(11m, jumps: 1)
-    found_on("school", names[..50].map(name => "upper{name}"))
-    expect send("school", "found oak tumbling-barn") == signing_out("upperej", days_refusal)
+    for name in names[..50] { found_on("school", "upper{name}") }
+    expect send("school", "found oak tumbling-barn") == signing_out("upperaaej", days_refusal)
   })
 }
 
@@ -789,7 +756,7 @@ test "a chute that can't work is refused as that, even on a rival's field or a p
 test "two connections can't spend the same labor" {
   with_server(() => {
     found("ash")
-    _ = status_after_login("ash")
+    _ = connect_as("ash again", village: "ash")
     (first, second) = simulate(
       only: [],
       () => tasks.all(
@@ -809,7 +776,7 @@ test "whatever fails, orders are built and paid for together, and confirmed ones
     reply = simulate(() => send("ash", "dig A5 east, bank B5"))
 
     // The orders may still be on their way to the disk. A later one is confirmed only after them.
-    _ = status_after_login("ash")
+    _ = connect_as("ash again", village: "ash")
     expect send("ash again", "claim M16").starts_with("You claimed M16")
 
     status = send("ash again", "status")
@@ -857,13 +824,6 @@ test "the lookout shows the path, the faces and who will be paid" {
   })
 }
 
-// Logs in on a new connection, and returns the village's status.
-fn status_after_login(name: Str) -> Text {
-  client = "{name} again"
-  connect(client)
-  send(client, "login {name} tumbling-barn")
-}
-
 test "the die rolls on time, and pays what was forecast" {
   with_server(() => {
     for name in ["ash", "elm"] { found(name) }
@@ -894,7 +854,7 @@ test "after a day's downtime, the die rolls at once, and only once" {
     move_clock(24h)
     start([])
     wait(2s)
-    expect status_after_login("ash").contains("harvested 6 this season and 6 in all")
+    expect connect_as("ash again", village: "ash").contains("harvested 6 this season and 6 in all")
     expect send("ash again", "forecast").starts_with("Descent 2 ")
   })
 }
@@ -935,7 +895,7 @@ test "whatever fails during a descent, the field is paid exactly once" {
     wait(6s)
 
     // Descents 2 and 3 miss F8, so it doesn't matter if recovering took a while.
-    expect status_after_login("ash").contains("harvested 6 this season and 6 in all")
+    expect connect_as("ash again", village: "ash").contains("harvested 6 this season and 6 in all")
   })
 }
 
@@ -1186,35 +1146,20 @@ test "an order that's saved together with a descent is answered with that descen
 test "a village's other connection gets a rival's news, but not its own" {
   with_server(() => {
     for name in ["ash", "elm"] { found(name) }
-    _ = status_after_login("ash")
+    _ = connect_as("ash again", village: "ash")
     _ = send("ash", "bank A1")
     _ = send("elm", "level A1")
     expect receive("ash again") == "* elm leveled A1.\n* The lookout expects 0 grain for you."
   })
 }
 
-// Reads past any news, and returns the first line of the next reply.
-fn read_reply(edit connection: listener.Connection) -> Text {
-  loop {
-    first = connection.read_line(200).utf8_lossy()
-    while not connection.read_line(200).is_empty() {}
-    if not first.starts_with("* ") { return first }
-  }
-}
-
 // Founds a village on a new connection from that machine, and claims the plot two minutes from now.
 fn found_and_claim(machine: Str, name: Str, plot: Str) -> Text {
-  server = net.any_host(main_host().address())
-  host(machine).run_function(() => {
+  connect_from(machine, connection => {
     due = Clock.monotonic() + 2m
-    socket = net.connect(server, 8090)
-    var connection = listener.wrap_outgoing(socket.id(), 5m)
-    _ = read_reply(edit connection)
-    connection.send("found {name} tumbling-barn\n")
-    _ = read_reply(edit connection)
+    _ = ask(edit connection, "found {name} tumbling-barn")
     _ = tasks.sleep(due - Clock.monotonic())
-    connection.send("claim {plot}\n")
-    read_reply(edit connection)
+    ask(edit connection, "claim {plot}")
   })
 }
 
@@ -1225,8 +1170,7 @@ test "when every village claims a field at once, a visitor hears all of it or is
     (receipts, _) = tasks.all(
       () => tasks.map_index(count, number => {
         plot = "{Char(u8(number % 13) + 'A')}{5 + number / 13}"
-        name = "{number}".bytes.map(digit => digit - '0' + 'a').utf8_lossy()
-        found_and_claim("school{number % 3}", name, plot)
+        found_and_claim("school{number % 3}", numbered_name(number), plot)
       }),
       () => {
         wait(90s)
@@ -1242,7 +1186,7 @@ test "when every village claims a field at once, a visitor hears all of it or is
     claims = heard.count(line => line.contains(" claimed "))
     expect if count == 50 { claims == 50 } else { 100 <= claims < 156 }
     expect heard.count(line => line == missed_news) == Int(claims < count)
-    expect heard.last_items(21)[0].starts_with("1. a: ")
+    expect heard.last_items(21)[0].starts_with("1. aaaa: ")
   })
 }
 
@@ -1267,16 +1211,6 @@ test "a silent visitor is dropped in the end, but a player may watch for good" {
 }
 
 // ## Seasons
-
-// Returns the rest of the news that the client has coming.
-fn skip_telling(client: Str) -> Text { write_bytes(client, "\n", 1s).bytes().utf8_lossy().trim() }
-
-// Lets the die go, if its interval is an hour, and returns what the client hears a second later.
-fn hear_descent(client: Str) -> Text {
-  move_clock(1h)
-  wait(1s)
-  skip_telling(client)
-}
 
 test "a season has 100 descents by default, as even the first visitor to a slow server is told" {
   with_stopped_server(() => {
@@ -1479,7 +1413,7 @@ test "the lookout sees the fields and works up to a season's last descent, and c
 // Expects what play_until_last_descent's game has once its first season has ended.
 fn expect_one_ending() {
   for (name, harvest, place) in [("ash", 6, 1), ("birch", 5, 2)] {
-    status = status_after_login(name)
+    status = connect_as("{name} again", village: name)
     expect status.ends_with("\nSeason 2 has 2 descents left.") and status.contains("""
       You have 0 grain and 8 labor, and have harvested 0 this season and {harvest} in all.
       Your fields: none yet. The first is free, as in: claim F8
@@ -1531,7 +1465,7 @@ test "a claim that races a season's end is wholly in that season or in the next"
     wait(2s)
 
     for (name, plot, face) in [("ash", "F8", 6), ("elm", "F7", 5)] {
-      status = status_after_login(name)
+      status = connect_as("{name} again", village: name)
       came_first = status.contains(" 0 this season and {face} in all.\nYour fields: none yet.")
       came_after = status.contains(" 0 this season and 0 in all.\nYour fields: {plot}\n")
       expect status.contains("You have 0 grain") and (came_first or came_after)
@@ -1640,8 +1574,7 @@ test "over several descents and a power failure, players get just what they were
         start([])
         for books in players {
           close(books.name)
-          connect(books.name)
-          _ = send(books.name, "login {books.name} tumbling-barn")
+          _ = connect_as(books.name, village: books.name)
         }
       }
 

@@ -1,6 +1,6 @@
 import random
 import ./chart
-import ./fixtures { let_die_roll, orders_in, two_villages }
+import ./fixtures { let_die_roll, numbered_name, orders_in, two_villages }
 import ./village { Placing }
 
 // As in the store, the orders edit a draft, which is kept only if they succeed.
@@ -164,11 +164,6 @@ test "a descent that's overdue in a game from before seasons is the first of sea
   state.keep_time(Moment.epoch() + 24h, 3m, 1)
   expect state.outcomes == [Outcome { season: 1, winners: ["ash"], harvest: 6 }]
   expect state.season == Season { number: 2, last_descent: 3 }
-}
-
-fn numbered_name(number: Int) -> Name {
-  Name.of(number.zero_pad(4).bytes.map(digit => digit - '0' + 'a').utf8_lossy())
-    else panic("that isn't a name")
 }
 
 // Ends a season in which villages harvested these amounts, and checks it the slow way.
