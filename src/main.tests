@@ -2,13 +2,16 @@
 import random
 import tasks
 import server/scenarios {
-  checkpoint, close, host, kill, main_host, move_clock, power_loss, run_command, send_sigterm,
-  set_disk_fault, start, wait, write_bytes,
+  checkpoint, close, kill, move_clock, power_loss, run_command, send_sigterm, set_disk_fault, start,
+  wait, write_bytes,
 }
 import ./fixtures { missed_news, numbered_name }
 import ./scenes/clients {
-  ask, connect, connect_as, connect_from, found, found_on, hear_descent, receive, send, send_from,
-  skip_telling,
+  ask, connect, connect_as, connect_from, forecast_faces, found, found_on, hear_descent, receive,
+  send, send_from, skip_telling,
+}
+import ./scenes/replies {
+  amount_of, cells_in, days_refusal, faces_in, faces_told, marks_in, signing_out, wrong_login,
 }
 import ./scenes/server { start_server, with_server, with_stopped_server }
 
@@ -150,8 +153,6 @@ test "a shutdown doesn't wait for an idle player" {
 }
 
 // ## Villages
-
-const wrong_login = "No: that name and password don't match.\nGoodbye: connect again to log in."
 
 test "a village survives a power failure" {
   with_server(() => {
@@ -305,11 +306,6 @@ test "a connection that signs in again gives orders only for the later village" 
 }
 
 const visitors_refusal = "No: you need a village first: found NAME PASSWORD, or login NAME PASSWORD"
-
-// The reply to a connection that was signed in to that village.
-fn signing_out(name: Str, refusal: Str) -> Text {
-  "{refusal}\nYou're no longer signed in as {name}."
-}
 
 test "an order that follows a locked login counts for no village" {
   with_server("--every 1h", () => {
@@ -481,8 +477,6 @@ test "one address can't found villages without end" {
 }
 
 // ## The day's allowance of foundings
-
-const days_refusal = "No: your address has founded all the villages that it may in a day."
 
 test "an address may found five villages in a day, and can still play after that" {
   with_server("--every 100h", () => {
@@ -798,14 +792,14 @@ test "while nobody gives an order, the works, the labor and the next descent sta
     }
 
     map = send("ash", "map")
-    faces = forecast_faces()
+    faces = forecast_faces("ash")
     expect map.lines()[1..17].sum(line => line.count("#")) == 40
 
     // This ends in the middle of a second, since the countdown is rounded up.
     wait(30m + 500ms - Duration.from_ms(checkpoint().at - started))
     expect send("ash", "status")
       .ends_with("The die rolls in 30:00.\nSeason 1 has 100 descents left.")
-    expect send("ash", "map") == map and forecast_faces() == faces
+    expect send("ash", "map") == map and forecast_faces("ash") == faces
     for name in names { expect send(name, "status").contains(" 0 labor") }
   })
 }
@@ -933,38 +927,6 @@ test "a rehearsal changes nothing, and shows what the orders would bring" {
 }
 
 // ## Looking further ahead
-
-// Returns what a forecast's map shows on each plot, such as "@5*" or ".b".
-fn cells_in(forecast: Str) -> Map<Text, Text> {
-  var cells = Map<Text, Text>()
-  for row, line in forecast.lines()[2..18] {
-    for column, letter in "ABCDEFGHIJKLM".char_list() {
-      cells["{letter}{row + 1}"] = line[5 + 5 * column..][..4].trim()
-    }
-  }
-
-  cells
-}
-
-// Returns the face that a forecast's map shows on each plot of the path.
-fn faces_in(forecast: Str) -> Map<Text, Int> {
-  var faces = Map<Text, Int>()
-  for plot, cell in cells_in(forecast) {
-    if cell[0] == '@' { faces[plot] = Int(cell[1] - '0') }
-  }
-
-  faces
-}
-
-// Lists the fields and works on a forecast's map, as in "L6* A9#".
-fn marks_in(forecast: Str) -> Text {
-  cells_in(forecast)
-    .filter_map((plot, cell) => {
-      marks = cell[if cell[0] == '@' { 2 } else { 1 }..]
-      if marks.is_empty() { none } else { "{plot}{marks}" }
-    })
-    .join(" ")
-}
 
 fn claim_l6_and_c7() {
   for (name, plot) in [("ash", "L6"), ("birch", "C7")] {
@@ -1379,7 +1341,7 @@ test "the latest ten seasons that were won are listed, newest first" {
     found("ash")
     var heard = List<Text>()
     for _ in 0..12 {
-      plot = forecast_faces().keys().last() else panic("the die always lands")
+      plot = forecast_faces("ash").keys().last() else panic("the die always lands")
       _ = send("ash", "claim {plot}")
       heard.push(hear_descent("ash").lines().last_items(2)[0].trim_prefix("* "))
     }
@@ -1406,7 +1368,7 @@ test "the lookout sees the fields and works up to a season's last descent, and c
     expect beyond.ends_with("\nSeason 1 has 2 descents left.")
 
     for _ in 0..2 { _ = hear_descent("ash") }
-    expect narrated_faces() == faces_in(beyond)
+    expect faces_told(hear_descent("ash")) == faces_in(beyond)
   })
 }
 
@@ -1500,29 +1462,9 @@ fn Books.check(self) {
   )
 }
 
-// Reads a number such as the 5 in "for 5 grain and 3 labor." A receipt leaves out a 0.
-fn amount_of(unit: Str, receipt: Str) -> Int {
-  (before, after) = receipt.cut_text(" {unit}")
-  if after is none { return 0 }
-  before.words().last()?.to_int() else panic("a number comes before its unit")
-}
-
-fn forecast_faces() -> Map<Text, Int> { faces_in(send("ash", "forecast")) }
-
-// Lets the die go, and returns the first face that the news tells of on each plot.
-fn narrated_faces() -> Map<Text, Int> {
-  var faces = Map<Text, Int>()
-  for line in hear_descent("ash").lines() {
-    ["*", _, "to", plot, face, ..] = line.words().list() else continue
-    _ = faces.get_or_insert(plot, Int(face[1] - '0'))
-  }
-
-  faces
-}
-
 // Gives one or two orders for plots on the die's path.
 fn Books.play(edit self, edit rng: random.Rng) {
-  faces = forecast_faces()
+  faces = forecast_faces("ash")
   map = send(@name, "map")
   orders = List.filled_by(1 + rng.below(2), _ => {
     forms = ["claim _", "claim _", "bank _", "level _", "dig _ e", "dig _ w", "dig _ n"]
@@ -1533,12 +1475,12 @@ fn Books.play(edit self, edit rng: random.Rng) {
   receipt = send(@name, orders.join(", ")).lines()[0]
   expect rehearsal.replace("Suppose you", "You") == receipt
   if receipt.starts_with("No: ") {
-    expect send(@name, "map") == map and forecast_faces() == faces
+    expect send(@name, "map") == map and forecast_faces("ash") == faces
     return
   }
 
   claimed = orders.filter_map(order => order.strip_prefix("claim "))
-  if claimed.size == orders.size { expect forecast_faces() == faces }
+  if claimed.size == orders.size { expect forecast_faces("ash") == faces }
   for plot in claimed { @fields.push(plot) }
   @grain -= amount_of("grain", receipt)
   @labor -= amount_of("labor", receipt)
@@ -1568,7 +1510,7 @@ test "over several descents and a power failure, players get just what they were
     for round in 0..5 {
       for _ in 0..5 { players[rng.below(2)].play(edit rng) }
 
-      faces = forecast_faces()
+      faces = forecast_faces("ash")
       if round == failing_round {
         power_loss()
         start([])
@@ -1579,7 +1521,7 @@ test "over several descents and a power failure, players get just what they were
       }
 
       for books in players { books.check() }
-      expect narrated_faces() == faces
+      expect faces_told(hear_descent("ash")) == faces
       for edit books in players {
         harvest = books.fields.sum(plot => faces.get(plot) else 0)
         books.grain += harvest

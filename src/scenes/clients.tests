@@ -2,6 +2,7 @@
 import net
 import server/listener
 import server/scenarios { host, main_host, move_clock, wait, write_bytes }
+import ./replies { faces_in }
 import ./server { server_port }
 
 // Returns what arrives on the connection within a second.
@@ -36,6 +37,8 @@ pub fn connect_as(client: Str, village: Str) -> Text {
 }
 
 // ## Descents
+
+pub fn forecast_faces(client: Str) -> Map<Text, Int> { faces_in(send(client, "forecast")) }
 
 // Returns the rest of the news that the client has coming.
 pub fn skip_telling(client: Str) -> Text {
