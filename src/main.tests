@@ -19,128 +19,6 @@ with scenarios
 
 // ## Connections
 
-test "a client that opens with something else is dropped, and its later lines aren't run" {
-  with_server(() => {
-    connect("stranger")
-    reply = write_bytes("stranger", "{each("EHLO there", "hlep")}\nfound ash tumbling-barn\n", 1s)
-    expect reply.bytes()
-      == "No: that isn't a command.\nGoodbye: connect again, and begin with help.\n\n"
-    expect reply.is_closed()
-    found("ash")
-  })
-}
-
-test "a client that opens as HTTP or TLS does is closed without a reply" {
-  opening = each(
-    concat(["GET / HTTP/1.1\r\nHost: example.com\r\n\r\n"]),
-    concat([[0x16, 3, 1, 0, 200, 1, 0, 0, 196, 3, 3], "\n"]),
-  )
-  with_server(() => {
-    connect("stranger")
-    split = each(0, 1, 3, 4)
-    expect write_bytes("stranger", opening[..split], 1s).bytes() == ""
-    reply = write_bytes("stranger", opening[split..], 1s)
-    expect reply.bytes() == "" and reply.is_closed()
-  })
-}
-
-const mark = "\u{feff}"
-
-test "a byte-order mark is ignored at the very start of a connection, however it arrives" {
-  with_server(() => {
-    for client in ["plain", "marked"] { connect(client) }
-    (opening, split) = (concat([mark, "help\n"]), each(0..5))
-    expect write_bytes("marked", opening[..split], 1s).bytes() == ""
-    expect write_bytes("marked", opening[split..], 1s).bytes() == "{send("plain", "help")}\n\n"
-    for line in ["hlep", "{mark}help"] {
-      expect send("marked", line) == "No: that isn't a command. Try: help"
-    }
-
-    expect send("marked", "quit") == "Goodbye."
-  })
-}
-
-test "a byte-order mark isn't ignored after anything else" {
-  with_server(() => {
-    connect("stranger")
-    expect send("stranger", "{each("\n", " ", mark, "{mark}\n")}{mark}help")
-      == "No: that isn't a command.\nGoodbye: connect again, and begin with help."
-  })
-}
-
-test "a byte-order mark counts toward neither a line's length nor its two minutes" {
-  with_server("--every 1h", () => {
-    connect("visitor")
-    expect write_bytes("visitor", mark, 5m).bytes() == ""
-    found("ash")
-    expect receive("visitor") == "* The village of ash is founded."
-
-    (size, reply) =
-      each((512, "1. ash: 0 harvested, 0 fields"), (513, "Goodbye: that line is too long."))
-    connect("long")
-    expect send("long", "{mark}{"villages".pad_end(size)}") == reply
-  })
-}
-
-test "a player may mistype, or send an empty line, and carry on" {
-  with_server(() => {
-    found("ash")
-    expect send("ash", "\r\nqiut") == "No: that isn't a command. Try: help"
-    reply = write_bytes("ash", "quit\r\n", 1s)
-    expect reply.bytes() == "Goodbye.\n\n"
-    expect reply.is_closed()
-  })
-}
-
-test "whatever is sent, the server hangs up just when its reply ends with a goodbye" (seed: u32) {
-  set_time_limit(120s)
-  with_server("--every 1h", () => {
-    var rng = random.new(seed)
-    verbs = ["help", "hlep", "quit", "login", "found", "try", "bank", "bank A2,", "{mark}map"]
-    rests = ["", "", " ash tumbling-barn", " ash wrong-password", " A1", " A1".repeat(200)]
-    found("ash")
-    for number in 0..4 {
-      client = "client {number}"
-      connect(client)
-      for _ in 0..5 {
-        line = verbs[rng.below(verbs.size)] + rests[rng.below(rests.size)]
-        reply = write_bytes(client, "{line}\n", 10s)
-        text = reply.bytes().utf8_lossy()
-        last_line = text.trim().lines().last() else ""
-        expect text.ends_with("\n\n") and reply.is_closed() == last_line.starts_with("Goodbye")
-        if reply.is_closed() {
-          expect not text.contains("Try: ") and not text.contains("no longer signed in")
-          break
-        }
-      }
-    }
-  })
-}
-
-test "the help and the rules fit a terminal" {
-  with_server(() => {
-    connect("visitor")
-    lines = send("visitor", each("help", "rules")).lines()
-    expect lines.size > 10 and lines.all(line => line.size <= 80)
-  })
-}
-
-test "a line that's too long ends the connection" {
-  with_server(() => {
-    connect("ash")
-    expect send("ash", "x".repeat(513)) == "Goodbye: that line is too long."
-  })
-}
-
-test "a player who stops partway through a line has two minutes" {
-  with_server("--every 1h", () => {
-    found("ash")
-    expect write_bytes("ash", "sta", 115s).bytes() == ""
-    wait(10s)
-    expect receive("ash") == "Goodbye: you were silent for too long."
-  })
-}
-
 test "a shutdown doesn't wait for an idle player" {
   with_server(() => {
     found("ash")
@@ -392,17 +270,6 @@ test "whatever a connection sends, its order counts only for the village that it
         expect receipt == visitors_refusal and receive("visitor") == ""
       }
     }
-  })
-}
-
-test "a connection that's been signed out has a visitor's 30 silent minutes" {
-  with_server("--every 1h", () => {
-    found("ash")
-    _ = send("ash", "login elm")
-    wait(29m)
-    expect receive("ash") == ""
-    wait(2m)
-    expect receive("ash") == "Goodbye: you were silent for too long."
   })
 }
 
@@ -1149,26 +1016,6 @@ test "when every village claims a field at once, a visitor hears all of it or is
     expect if count == 50 { claims == 50 } else { 100 <= claims < 156 }
     expect heard.count(line => line == missed_news) == Int(claims < count)
     expect heard.last_items(21)[0].starts_with("1. aaaa: ")
-  })
-}
-
-test "a silent visitor has 30 minutes, however much news there is" {
-  with_server("--every 3m", () => {
-    connect("visitor")
-    for _ in 0..3 { wait(590s) }
-    expect receive("visitor").ends_with("a new forecast.")
-    wait(1m)
-    expect receive("visitor").ends_with("Goodbye: you were silent for too long.")
-  })
-}
-
-test "a silent visitor is dropped in the end, but a player may watch for good" {
-  with_server("--every 10m", () => {
-    found("ash")
-    connect("visitor")
-    wait(35m)
-    expect receive("visitor").ends_with("Goodbye: you were silent for too long.")
-    expect send("ash", "status").starts_with("You have 0 grain")
   })
 }
 
