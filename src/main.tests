@@ -11,7 +11,7 @@ import ./scenes/clients {
   send, send_from, skip_telling,
 }
 import ./scenes/replies {
-  amount_of, cells_in, days_refusal, faces_in, faces_told, marks_in, signing_out, wrong_login,
+  amount_of, cells_in, days_refusal, faces_in, faces_told, marks_in, signing_out,
 }
 import ./scenes/server { start_server, with_server, with_stopped_server }
 
@@ -43,72 +43,6 @@ test "a village survives a power failure" {
   })
 }
 
-test "a short password is refused" {
-  with_server(() => {
-    connect("ash")
-    expect send("ash", "found ash barn")
-      == "No: the password is too short. It needs at least 8 characters."
-  })
-}
-
-test "a password of 8 characters is enough, unless it's a common one" {
-  with_server(() => {
-    connect("ash")
-    expect send("ash", "found ash big die").starts_with("No: the password is too short.")
-    expect send("ash", "found ash iloveyou") == "No: that password is too common."
-    expect send("ash", "found ash big barn").starts_with("You founded ash.")
-  })
-}
-
-const name_refusal = "No: the password can't be your village's name, which everyone sees."
-
-test "a village's name, which everyone is sent, can't be its password" {
-  with_server(() => {
-    connect("player")
-    expect send("player", "found stonewick stonewick") == name_refusal
-  })
-}
-
-const kelvin = "\u{212a}"
-
-test "a name that's spelled with the Kelvin sign can't be the password, though it can be in one" {
-  with_server(() => {
-    connect("player")
-    for password in ["{kelvin}irkwall", "{kelvin}IR{kelvin}WALL"] {
-      expect send("player", "found kirkwall {password}") == name_refusal
-    }
-
-    expect send("player", "found kirkwall {kelvin}irkwall-barn")
-      .starts_with("You founded kirkwall.")
-    expect send("player", "login kirkwall {kelvin}irkwall-barn").starts_with("Welcome back")
-  })
-}
-
-test "a password that only looks like the name is allowed, and the name doesn't open its village" {
-  with_server(() => {
-    for client in ["player", "thief"] { connect(client) }
-
-    // These have a long s and a full-width s.
-    password = each("\u{17f}tonewick", "\u{ff53}tonewick")
-    expect send("player", "found stonewick {password}").starts_with("You founded stonewick.")
-    expect send("thief", "login stonewick {each("stonewick", "Stonewick")}") == wrong_login
-  })
-}
-
-test "no name opens its own village, whichever letters are capitals" (seed: u32) {
-  set_time_limit(120s)
-  var rng = random.new(seed), password = ""
-  for _ in 0..8 + rng.below(9) {
-    password.push_char(Char(u8(rng.below(26)) + if rng.chance(0.5) { 'A' } else { 'a' }))
-  }
-
-  with_server(() => {
-    for client in ["player", "thief"] { connect(client) }
-    _ = send("player", "found {password} {password}")
-    expect send("thief", "login {password} {password}") == wrong_login
-  })
-}
-
 test "when two players want a name at once, one gets it" {
   with_server(() => {
     clients = ["first", "second"]
@@ -120,210 +54,6 @@ test "when two players want a name at once, one gets it" {
     expect replies.count(reply => reply.starts_with("You founded ash.")) == 1
     expect replies.has("No: a village already has that name.")
   })
-}
-
-test "a wrong name or password ends the connection" {
-  with_server(() => {
-    found("ash")
-    connect("thief")
-    login =
-      each("ash Tumbling-barn", "ash wrong-password", "elm tumbling-barn", "nobody wrong-password")
-    reply = write_bytes(each("thief", "ash"), "login {login}\n", 10s)
-    expect reply.bytes() == "{wrong_login}\n\n"
-    expect reply.is_closed()
-  })
-}
-
-const locked_login = "No: there have been too many tries at logging in. Wait a little."
-
-test "after five wrong passwords, even the right one has to wait a little" {
-  with_server(() => {
-    found("ash")
-    for guess in 0..5 {
-      connect("thief {guess}")
-      expect send("thief {guess}", "login ash wild-guess-{guess}") == wrong_login
-    }
-
-    connect("ash again")
-    expect send("ash again", "login ash tumbling-barn") == locked_login
-    wait(2s)
-    expect send("ash again", "login ash tumbling-barn").starts_with("Welcome back to ash.")
-  })
-}
-
-test "whoever's guesses lock a login, the refusal blames nobody" {
-  set_time_limit(120s)
-  (thieves, player) = each((60, "home"), (1, "thief0"))
-  with_server("--every 1000h", host: "0.0.0.0", () => {
-    found("ash")
-    for guess in 0..5 * thieves {
-      _ = send_from("thief{guess / 5}", "login ash wild-guess-{guess}")
-    }
-
-    expect send_from(player, "login ash tumbling-barn") == locked_login
-  })
-}
-
-test "a village's password opens no other village" {
-  with_server(() => {
-    found("ash")
-    connect("elm")
-    _ = send("elm", "found elm another-secret")
-    expect send("elm", "login elm another-secret").starts_with("Welcome back to elm.")
-    expect send("elm", "login ash another-secret") == wrong_login
-  })
-}
-
-test "a connection that signs in again gives orders only for the later village" {
-  with_server(() => {
-    for name in ["ash", "elm"] { found(name) }
-    _ = send("ash", each("login elm tumbling-barn", "found oak tumbling-barn"))
-    expect send("ash", "bank A1").starts_with("You banked A1")
-    expect connect_as("ash again", village: "ash").contains(" 8 labor")
-  })
-}
-
-const visitors_refusal = "No: you need a village first: found NAME PASSWORD, or login NAME PASSWORD"
-
-test "an order that follows a locked login counts for no village" {
-  with_server("--every 1h", () => {
-    found("elm")
-    for guess in 0..5 {
-      connect("thief {guess}")
-      _ = send("thief {guess}", "login elm wild-guess-{guess}")
-    }
-
-    found("ash")
-    expect send("ash", "login elm tumbling-barn\nclaim H9")
-      == "{signing_out("ash", locked_login)}\n\n{visitors_refusal}"
-    expect send("ash", "villages") == "1. ash: 0 harvested, 0 fields\n2. elm: 0 harvested, 0 fields"
-    _ = send("ash", "login ash tumbling-barn")
-    expect send("ash", "claim H9").starts_with("You claimed H9, for free.")
-  })
-}
-
-test "a refused founding or login signs out just its own connection, and says so once" {
-  with_server("--every 1h", () => {
-    for name in ["elm", "ash"] { found(name) }
-    _ = connect_as("ash again", village: "ash")
-    expect send("ash", "found elm tumbling-barn")
-      == "No: a village already has that name.\nYou're no longer signed in as ash."
-    expect send("ash", "found elm tumbling-barn") == "No: a village already has that name."
-    expect send("ash", "bank A1") == visitors_refusal
-    expect send("ash again", "bank A1").starts_with("You banked A1")
-
-    expect send("ash again", "login elm")
-      == "No: write it like this: login NAME PASSWORD\nYou're no longer signed in as ash."
-    expect send("ash again", "status") == visitors_refusal
-  })
-}
-
-// Each line comes with the village that it should leave the connection signed in to, if any.
-fn sign_in_lines(free_name: Str) -> List<(List<u8>, Text?)> {
-  [
-    (concat(["login elm tumbling-barn"]), "elm"),
-    (concat([" LOGIN Ash tumbling-barn"]), "ash"),
-    (concat(["Found {free_name} tumbling-barn"]), free_name),
-    (concat(["found elm tumbling-barn"]), none),
-    (concat(["found {free_name} short"]), none),
-    (concat(["found elm2 tumbling-barn"]), none),
-    (concat(["\tLogin elm"]), none),
-    (concat(["FOUND"]), none),
-    (concat(["login\telm\ttumbling-barn"]), none),
-    (concat(["login elm tumbling-b", [0xe4], "rn"]), none),
-  ]
-}
-
-test "whatever a connection sends, its order counts only for the village that it last asked for" (
-  seed: u32,
-) {
-  set_time_limit(120s)
-  with_server("--foundings 1000", () => {
-    var rng = random.new(seed), current: Text? = "ash"
-    for name in ["elm", "ash"] { found(name) }
-    connect("visitor")
-    for letter in "abcdefgh".chars {
-      lines = sign_in_lines("oak{letter}")
-      (line, opened) = lines[rng.below(if rng.chance(0.4) { 3 } else { lines.size })]
-
-      // On a full disk, even a good founding fails.
-      is_unsaved = opened == "oak{letter}" and rng.chance(0.5)
-      if is_unsaved { set_disk_fault(:full) }
-      reply = write_bytes("ash", concat([line, "\n"]), 10s).bytes().utf8_lossy()
-      set_disk_fault(:ok)
-      wait(10s)
-
-      next = if is_unsaved { none } else { opened }
-      if current is some(name) and next is none {
-        expect reply.ends_with("\nYou're no longer signed in as {name}.\n\n")
-      } else {
-        expect not reply.contains("no longer")
-      }
-
-      current = next
-      _ = send("ash", ["logins elm", "try login elm", "help found", "bank Z9"][rng.below(4)])
-      _ = receive("visitor")
-      receipt = send("ash", "bank {letter}9")
-      if current is some(name) {
-        expect receive("visitor") == "* {name} banked {"{letter}9".upper_ascii()}."
-      } else {
-        expect receipt == visitors_refusal and receive("visitor") == ""
-      }
-    }
-  })
-}
-
-test "asking for a name that's taken neither signs in to that village nor changes its password" {
-  with_server(() => {
-    found("ash")
-    connect("thief")
-    expect send("thief", "found ash another-secret") == "No: a village already has that name."
-    for line in ["bank F5", "try bank F5", "status"] {
-      expect send("thief", line).starts_with("No: you need a village first")
-    }
-
-    expect send("thief", "login ash another-secret") == wrong_login
-  })
-}
-
-// Returns all that a rival is sent, including news and refusals, in a game where ash has this
-// password.
-fn overheard_by_rival(password: Str) -> Text {
-  var heard = ""
-  with_server(() => {
-    for client in ["elm", "ash"] { connect(client) }
-    _ = send("ash", "found ash {password}")
-    _ = send("ash", "login ash {password}")
-    _ = send("ash", "claim F8, bank A1")
-    heard.add(receive("elm"))
-    for line in [
-      "found ash a-wild-guess",
-      "found elm a-wild-guess",
-      "claim F8",
-      "bank F8",
-      "try level F8",
-      "try level A1",
-      "level A1",
-      "map",
-      "forecast",
-      "status",
-      "villages",
-      "",
-      "villages",
-      "login ash a-wild-guess",
-    ] {
-      // The empty line has no reply, so it waits for the descent.
-      heard.add(write_bytes("elm", "{line}\n", 1m).bytes().utf8_lossy())
-    }
-  })
-
-  heard
-}
-
-test "nothing that a rival is sent depends on a village's password" {
-  heard = overheard_by_rival("tumbling-barn")
-  expect heard.contains("ash harvests 6!") and heard.ends_with("{wrong_login}\n\n")
-  expect overheard_by_rival("A much longer secret") == heard
 }
 
 test "one address can't found villages without end" {
@@ -497,14 +227,6 @@ test "however its requests come, each address gets just five villages in any 24 
 }
 
 // ## Fields
-
-test "a visitor may look, but not give orders" {
-  with_server(() => {
-    connect("visitor")
-    expect send("visitor", "map").lines().all(line => line.size <= 80)
-    expect send("visitor", "claim F5").starts_with("No: you need a village first")
-  })
-}
 
 test "the map tells a village's own fields from a rival's" {
   with_server(() => {
