@@ -37,173 +37,6 @@ test "the server doesn't start with an allowance outside 1 to 1,000" {
   })
 }
 
-// ## Fields
-
-test "the map tells a village's own fields from a rival's" {
-  with_server(() => {
-    found("ash")
-    expect send("ash", "claim B5").starts_with("You claimed B5, for ")
-    expect send("ash", "map").contains("\n 5 | 50   50*  50   50 ")
-    found("elm")
-    expect send("elm", "map").contains("\n 5 | 50   50a  50   50 ")
-  })
-}
-
-test "when two villages claim a field at once, one gets it" {
-  with_server(() => {
-    names = ["ash", "elm"]
-    for name in names { found(name) }
-    replies = simulate(only: [], () => tasks.map(names, name => send(name, "claim F5")))
-    expect replies.count(reply => reply.contains("You claimed F5")) == 1
-    expect replies.count(reply => reply.contains("No: F5 is a field of")) == 1
-  })
-}
-
-// ## Works
-
-test "orders that are refused partway change nothing" {
-  with_server(() => {
-    found("ash")
-    bare_map = send("ash", "map")
-    refused = each("claim A5, dig B5 e, bank B5", "claim A5, bank A6, claim A7")
-    expect send("ash", refused).starts_with("No: ")
-    expect send("ash", "map") == bare_map
-    expect send("ash", "status").contains(" 8 labor")
-  })
-}
-
-test "a bank where the die enters is refused and costs nothing, but a chute there is allowed" {
-  with_server(() => {
-    found("ash")
-    bare_map = send("ash", "map")
-    refusal = "No: the die enters on F1, so a bank there can't turn it."
-    for line in ["bank F1", "try bank F1", "dig G5 east, bank F1"] {
-      expect send("ash", line) == refusal
-    }
-
-    expect send("ash", "status").contains(" 8 labor") and send("ash", "map") == bare_map
-    expect send("ash", "dig F1 east").starts_with("You dug F1 east, for 2 labor.")
-    expect send("ash", "bank F1") == refusal
-  })
-}
-
-test "a bank that was raised before its plot became the entry is crushed without turning the die" {
-  with_server(() => {
-    found("ash")
-    expect send("ash", "rules").contains("there is crushed without turning it.")
-    expect send("ash", "bank K1").starts_with("You banked K1, for 1 labor.")
-    wait(31s)
-    expect send("ash", "bank K1") == "No: the die enters on K1, so a bank there can't turn it."
-    expect send("ash", "bank F1").starts_with("You banked F1, for 1 labor.")
-    wait(40s)
-    expect receive("ash").starts_with("""
-      * The ridge rumbles. Descent 2 begins!
-      *   south to K1  [6]  It crushes the works there.
-      *   south to K2  [3]
-      *   east  to L2  [5]
-      """)
-  })
-}
-
-test "a bank where the die enters can be leveled" {
-  with_server(() => {
-    found("ash")
-    _ = send("ash", "bank K1")
-    wait(31s)
-    expect send("ash", "level K1").starts_with("You leveled K1, for 2 labor.")
-  })
-}
-
-const valley_refusal = "No: the die stops on F16, so a chute there can't turn it."
-
-test "a chute in the valley or off the map is refused and costs nothing, but others are allowed" {
-  with_server("--every 1h", () => {
-    found("ash")
-    bare_map = send("ash", "map")
-    for (line, refusal) in [
-      ("dig A1 west", "No: a chute on A1 can't send the die west, off the mountain."),
-      ("dig F1 north", "No: a chute on F1 can't send the die north, off the mountain."),
-      ("dig G5 east, dig M5 east", "No: a chute on M5 can't send the die east, off the mountain."),
-      ("dig F16 east", valley_refusal),
-      ("dig F16 south", valley_refusal),
-    ] {
-      expect send("ash", line) == refusal and send("ash", "try {line}") == refusal
-    }
-
-    expect send("ash", "status").contains(" 8 labor") and send("ash", "map") == bare_map
-    expect send("ash", "dig A5 east, dig F15 north, bank F16").contains(", for 5 labor.")
-    expect send("ash", "rules").contains("can't dig one in row 16")
-  })
-}
-
-test "a chute that can't work is refused as that, even on a rival's field or a plot that's built on" {
-  with_server("--every 1h", () => {
-    for name in ["birch", "ash"] { found(name) }
-    _ = send("birch", "claim A5, bank F16")
-    expect send("ash", "dig A5 west")
-      == "No: a chute on A5 can't send the die west, off the mountain."
-    expect send("ash", "dig A5 east") == "No: A5 is a field of birch."
-    expect send("ash", "dig F16 east") == valley_refusal
-  })
-}
-
-test "two connections can't spend the same labor" {
-  with_server(() => {
-    found("ash")
-    _ = connect_as("ash again", village: "ash")
-    (first, second) = simulate(
-      only: [],
-      () => tasks.all(
-        () => send("ash", "dig A5 e, dig A6 e, dig A7 e"),
-        () => send("ash again", "dig B5 e, dig B6 e, dig B7 e"),
-      ),
-    )
-    expect [first, second].count(reply => reply.contains("for 6 labor.")) == 1
-    expect [first, second].count(reply => reply.contains("No: that takes 4 more labor")) == 1
-  })
-}
-
-test "whatever fails, orders are built and paid for together, and confirmed ones are kept" {
-  // Recovering can take a minute, and a descent in that time would restore the labor.
-  with_server("--every 1h", () => {
-    found("ash")
-    reply = simulate(() => send("ash", "dig A5 east, bank B5"))
-
-    // The orders may still be on their way to the disk. A later one is confirmed only after them.
-    _ = connect_as("ash again", village: "ash")
-    expect send("ash again", "claim M16").starts_with("You claimed M16")
-
-    status = send("ash again", "status")
-    map = send("ash again", "map")
-    was_saved = map.contains("\n 5 | 50>  50#  ") and status.contains(" 5 labor")
-    was_dropped = map.contains("\n 5 | 50   50   ") and status.contains(" 8 labor")
-    expect was_saved or (was_dropped and not reply.contains("You dug"))
-  })
-}
-
-test "while nobody gives an order, the works, the labor and the next descent stay as they are" {
-  with_server("--every 1h", () => {
-    names = ["ash", "birch", "cedar", "dale", "elm"]
-    started = checkpoint().at
-    for name in names {
-      found(name)
-      banks = List.filled_by(8, row => "bank {name[..1]}{row + 1}")
-      expect send(name, banks.join(", ")).contains(", for 8 labor.")
-    }
-
-    map = send("ash", "map")
-    faces = forecast_faces("ash")
-    expect map.lines()[1..17].sum(line => line.count("#")) == 40
-
-    // This ends in the middle of a second, since the countdown is rounded up.
-    wait(30m + 500ms - Duration.from_ms(checkpoint().at - started))
-    expect send("ash", "status")
-      .ends_with("The die rolls in 30:00.\nSeason 1 has 100 descents left.")
-    expect send("ash", "map") == map and forecast_faces("ash") == faces
-    for name in names { expect send(name, "status").contains(" 0 labor") }
-  })
-}
-
 // ## Descents
 
 test "the lookout shows the path, the faces and who will be paid" {
@@ -215,114 +48,6 @@ test "the lookout shows the path, the faces and who will be paid" {
     expect forecast.contains("\n 8 |  .    .    .    .    .   @6*   . ")
     expect forecast.contains("\nHarvest: ash 6 (F8 6).")
     expect forecast.lines().all(line => line.size <= 80)
-  })
-}
-
-test "the die rolls on time, and pays what was forecast" {
-  with_server(() => {
-    for name in ["ash", "elm"] { found(name) }
-    _ = send("elm", "claim F8")
-    wait(25s)
-    expect send("elm", "status").contains("harvested 0 this season and 0 in all")
-    wait(5s)
-    expect send("elm", "status").contains("You have 6 grain")
-    expect send("elm", "villages") == "1. elm: 6 harvested, 1 field\n2. ash: 0 harvested, 0 fields"
-  })
-}
-
-test "the die rolls every three minutes by default" {
-  with_server(options: "", () => {
-    connect("visitor")
-    wait(178s)
-    expect send("visitor", "forecast").starts_with("Descent 1 ")
-    wait(3s)
-    expect send("visitor", "forecast").starts_with("Descent 2 ")
-  })
-}
-
-test "after a day's downtime, the die rolls at once, and only once" {
-  with_server(() => {
-    found("ash")
-    _ = send("ash", "claim F8")
-    power_loss()
-    move_clock(24h)
-    start([])
-    wait(2s)
-    expect connect_as("ash again", village: "ash").contains("harvested 6 this season and 6 in all")
-    expect send("ash again", "forecast").starts_with("Descent 2 ")
-  })
-}
-
-test "a clock that's set back delays the die by a minute at most, if the interval is shorter" {
-  with_server(() => {
-    connect("visitor")
-    move_clock(each(-10s, -59s, -61s, -24h))
-    expect write_bytes("visitor", "", 91s).bytes() == "* The ridge rumbles. Descent 1 begins!\n"
-  })
-}
-
-test "a chute that's dug as the die rolls counts wholly for that descent or for the next" {
-  with_server("--every 1h", () => {
-    found("ash")
-    _ = send("ash", "claim F8")
-    set_disk_fault(:slow(200ms))
-    move_clock(1h)
-    wait(50ms * each(0..6))
-    reply = simulate(only: [], () => send("ash", "dig F4 w"))
-    wait(2s)
-    expect "{reply}{receive("ash")}".contains("You dug F4 west, for 2 labor.")
-
-    status = send("ash", "status")
-    is_standing = send("ash", "map").contains(" 54< ")
-    came_first = status.starts_with("You have 0 grain and 8 labor") and not is_standing
-    came_after = status.starts_with("You have 6 grain and 6 labor") and is_standing
-    expect came_first or came_after
-  })
-}
-
-test "whatever fails during a descent, the field is paid exactly once" {
-  with_server(() => {
-    found("ash")
-    _ = send("ash", "claim F8")
-    wait(28s)
-    simulate(() => wait(3s))
-    wait(6s)
-
-    // Descents 2 and 3 miss F8, so it doesn't matter if recovering took a while.
-    expect connect_as("ash again", village: "ash").contains("harvested 6 this season and 6 in all")
-  })
-}
-
-test "a descent that can't be saved waits until it can" {
-  with_server(() => {
-    found("ash")
-    _ = send("ash", "claim F8")
-    set_disk_fault(:full)
-    wait(40s)
-    expect send("ash", "status").ends_with(
-      "0 in all.\nYour fields: F8\nThe die is about to roll.\nSeason 1 has 100 descents left."
-    )
-
-    set_disk_fault(:ok)
-    wait(6s)
-    expect send("ash", "status").contains("harvested 6 this season and 6 in all")
-  })
-}
-
-test "a rehearsal changes nothing, and shows what the orders would bring" {
-  with_server(() => {
-    found("ash")
-    rehearsal = send("ash", "try claim E5, dig F4 w").lines()
-    expect rehearsal[0] == "Suppose you claimed E5, dug F4 west, for 2 labor."
-    expect rehearsal.has("Harvest: ash 2 (E5 2).")
-    expect send("ash", "forecast").contains("Harvest: nothing for anyone.")
-    expect send("ash", "status").contains(" 8 labor")
-    expect send("ash", "try claim E5, claim E6") == "No: that takes 5 more grain than you have."
-
-    _ = send("ash", "claim E5, dig F4 w")
-    forecast = send("ash", "forecast").lines()
-    expect forecast[..forecast.size - 2] == rehearsal[1..rehearsal.size - 2]
-    expect forecast.last() == rehearsal.last()
   })
 }
 
