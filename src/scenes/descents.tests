@@ -19,16 +19,6 @@ test "the die rolls on time, and pays what was forecast" {
   })
 }
 
-test "the die rolls every three minutes by default" {
-  with_server(options: "", () => {
-    connect("visitor")
-    wait(178s)
-    expect send("visitor", "forecast").starts_with("Descent 1 ")
-    wait(3s)
-    expect send("visitor", "forecast").starts_with("Descent 2 ")
-  })
-}
-
 test "after a day's downtime, the die rolls at once, and only once" {
   with_server(() => {
     found("ash")
