@@ -2,20 +2,62 @@
 import random
 import server/scenarios { wait, write_bytes }
 import ./clients { connect, found, receive, send }
+import ./replies { visitors_refusal }
 import ./server { with_server }
 
 with scenarios
 
+const unknown_command = "No: that isn't a command. Try: help"
+
+const unknown_first_command =
+  "No: that isn't a command.\nGoodbye: connect again, and begin with help."
+
 // ## The first line
+
+test "a new connection is greeted" {
+  with_server("--every 1h", () => {
+    greeting = """
+      THE MOUNTAIN DIE
+      A die the size of a barn waits on the ridge.
+      Bring it over your fields, six side down.
+      Begin with one of:  help  |  found NAME PASSWORD  |  login NAME PASSWORD
+      """
+    expect write_bytes("visitor", "", 1s).bytes() == "{greeting}\n\n"
+  })
+}
 
 test "a client that opens with something else is dropped, and its later lines aren't run" {
   with_server(() => {
     connect("stranger")
     reply = write_bytes("stranger", "{each("EHLO there", "hlep")}\nfound ash tumbling-barn\n", 1s)
-    expect reply.bytes()
-      == "No: that isn't a command.\nGoodbye: connect again, and begin with help.\n\n"
+    expect reply.bytes() == "{unknown_first_command}\n\n"
     expect reply.is_closed()
     found("ash")
+  })
+}
+
+test "a command that's written wrongly doesn't make a later typo safe" {
+  with_server("--every 1h", () => {
+    connect("visitor")
+    expect send("visitor", "dig") == "No: write it like this: dig PLOT DIRECTION"
+    reply = write_bytes("visitor", "hlep\n", 1s)
+    expect reply.bytes() == "{unknown_first_command}\n\n" and reply.is_closed()
+  })
+}
+
+test "a valid command makes a later typo safe, even if a visitor is refused it" {
+  with_server("--every 1h", () => {
+    connect("visitor")
+    expect send("visitor", "status") == visitors_refusal
+    reply = write_bytes("visitor", "hlep\n", 1s)
+    expect reply.bytes() == "{unknown_command}\n\n" and not reply.is_closed()
+  })
+}
+
+test "a first line that's shorter than a byte-order mark is answered like any other" {
+  with_server(() => {
+    connect("visitor")
+    expect send("visitor", each("?", "?\r", "??", "\n?")) == unknown_first_command
   })
 }
 
@@ -43,9 +85,7 @@ test "a byte-order mark is ignored at the very start of a connection, however it
     (opening, split) = (concat([mark, "help\n"]), each(0..5))
     expect write_bytes("marked", opening[..split], 1s).bytes() == ""
     expect write_bytes("marked", opening[split..], 1s).bytes() == "{send("plain", "help")}\n\n"
-    for line in ["hlep", "{mark}help"] {
-      expect send("marked", line) == "No: that isn't a command. Try: help"
-    }
+    for line in ["hlep", "{mark}help"] { expect send("marked", line) == unknown_command }
 
     expect send("marked", "quit") == "Goodbye."
   })
@@ -55,7 +95,7 @@ test "a byte-order mark isn't ignored after anything else" {
   with_server(() => {
     connect("stranger")
     expect send("stranger", "{each("\n", " ", mark, "{mark}\n")}{mark}help")
-      == "No: that isn't a command.\nGoodbye: connect again, and begin with help."
+      == unknown_first_command
   })
 }
 
@@ -78,10 +118,20 @@ test "a byte-order mark counts toward neither a line's length nor its two minute
 test "a player may mistype, or send an empty line, and carry on" {
   with_server(() => {
     found("ash")
-    expect send("ash", "\r\nqiut") == "No: that isn't a command. Try: help"
+    expect send("ash", "\r\nqiut") == unknown_command
     reply = write_bytes("ash", "quit\r\n", 1s)
     expect reply.bytes() == "Goodbye.\n\n"
     expect reply.is_closed()
+  })
+}
+
+test "a line with a word too many, or an order too few, is refused and builds nothing" {
+  with_server("--every 1h", () => {
+    found("ash")
+    bare_map = send("ash", "map")
+    expect send("ash", "help login") == "No: write it like this: help"
+    for line in ["try status", "bank A1,"] { expect send("ash", line) == unknown_command }
+    expect send("ash", "map") == bare_map
   })
 }
 

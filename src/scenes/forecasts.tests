@@ -26,6 +26,17 @@ test "the lookout shows the path, the faces and who will be paid" {
   })
 }
 
+test "the map and the forecast each have a legend" {
+  with_server("--every 1h", () => {
+    connect("visitor")
+    marks = "* your field  a-z a rival's  ? deserted  < > v ^ chute  # bank"
+    expect send("visitor", "map").lines().last() == "42 height  {marks}"
+
+    forecast = send("visitor", "forecast").lines()
+    expect forecast[17].starts_with("16 |") and forecast[18] == "@6 face down  {marks}"
+  })
+}
+
 test "a visitor can see the descent after the coming one" {
   with_server("--every 3m", () => {
     connect("visitor")

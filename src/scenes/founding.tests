@@ -20,6 +20,14 @@ test "a village survives a power failure" {
   })
 }
 
+test "a name has only letters" {
+  with_server("--every 1h", () => {
+    connect("ash")
+    expect send("ash", "found ash2 tumbling-barn") == "No: a name is 1 to 16 letters, from a to z."
+    found_on("ash", "ash")
+  })
+}
+
 test "when two players want a name at once, one gets it" {
   with_server(() => {
     clients = ["first", "second"]

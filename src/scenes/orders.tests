@@ -1,6 +1,6 @@
 // Claiming fields and building works, and what that costs.
 import tasks
-import server/scenarios { wait }
+import server/scenarios { wait, write_bytes }
 import ./clients { connect_as, found, receive, send }
 import ./server { with_server }
 
@@ -15,6 +15,17 @@ test "the map tells a village's own fields from a rival's" {
     expect send("ash", "map").contains("\n 5 | 50   50*  50   50 ")
     found("elm")
     expect send("elm", "map").contains("\n 5 | 50   50a  50   50 ")
+  })
+}
+
+test "a claimed plot keeps its work, which only that village may then level" {
+  with_server("--every 1h", () => {
+    for name in ["ash", "elm"] { found(name) }
+    expect send("elm", "DIG b9 Ea").starts_with("You dug B9 east, for 2 labor.")
+    expect send("ash", "claim B9").starts_with("You claimed B9, for free.")
+    expect send("ash", "map").contains("\n 9 | 38   38*> 38")
+    expect send("elm", "level B9") == "No: B9 is a field of ash."
+    expect send("ash", "level B9").starts_with("You leveled B9, for 2 labor.")
   })
 }
 
@@ -106,6 +117,36 @@ test "a chute that can't work is refused as that, even on a rival's field or a p
 }
 
 // ## All or nothing
+
+test "a refused order is told why, and costs nothing" {
+  with_server("--every 1h", () => {
+    found("ash")
+    for (line, refusal) in [
+      ("claim N1", "No: a plot is a column and a row, from A1 to M16."),
+      ("dig F5 up", "No: a direction is north, south, east or west. South is downhill."),
+      ("claim F4", "No: F4 is bare rock. Try further down."),
+      ("level F5", "No: there's nothing to level on F5."),
+      ("bank B9, bank B9", "No: something is already built on B9. Level it first."),
+      ("claim F8, claim F8", "No: F8 is a field of ash."),
+    ] {
+      expect write_bytes("ash", "{line}\n", 10s).bytes() == "{refusal}\n\n"
+    }
+
+    status = send("ash", "status")
+    expect status.contains(" 8 labor") and status.contains("\nYour fields: none yet.")
+  })
+}
+
+test "a village that's short of both grain and labor is told of the grain" {
+  with_server("--every 1h", () => {
+    found("ash")
+    works = "dig A5 e, dig A6 e, dig A7 e, dig A8 e, bank A9"
+    expect send("ash", works)
+      == "No: that takes 1 more labor than you have. It returns after the descent."
+    expect send("ash", "{works}, claim F8, claim F9")
+      == "No: that takes 5 more grain than you have."
+  })
+}
 
 test "orders that are refused partway change nothing" {
   with_server(() => {

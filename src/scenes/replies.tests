@@ -4,6 +4,9 @@
 
 pub const wrong_login = "No: that name and password don't match.\nGoodbye: connect again to log in."
 
+pub const visitors_refusal =
+  "No: you need a village first: found NAME PASSWORD, or login NAME PASSWORD"
+
 pub const days_refusal = "No: your address has founded all the villages that it may in a day."
 
 // The reply to a connection that was signed in to that village.

@@ -2,14 +2,12 @@
 import random
 import server/scenarios { set_disk_fault, wait, write_bytes }
 import ./clients { connect, connect_as, found, receive, send, send_from }
-import ./replies { signing_out, wrong_login }
+import ./replies { signing_out, visitors_refusal, wrong_login }
 import ./server { with_server }
 
 with scenarios
 
 const locked_login = "No: there have been too many tries at logging in. Wait a little."
-
-const visitors_refusal = "No: you need a village first: found NAME PASSWORD, or login NAME PASSWORD"
 
 // ## Refused logins
 
