@@ -1,5 +1,6 @@
+// What the tests of single modules share. The helpers for a whole server are in scenes/.
 import ./grid { Plot }
-import ./order { Order }
+import ./order { Cost, Order }
 import ./protocol
 import ./season
 import ./state { State }
@@ -27,7 +28,18 @@ pub fn two_villages() -> State {
   state
 }
 
-// Has the timekeeper come when the next descent is due.
+// As in the store, the orders edit a draft, which is kept only if they succeed.
+pub fn give(edit state: State, name: Name, line: Str) -> Cost {
+  var draft = copy state
+  cost = draft.give_orders(name, orders_in(line))
+  state = draft
+  cost
+}
+
+// For a test of desertion, whose fields have to outlast a thousand descents.
+pub const longest_season = 10_000
+
+// Has the timekeeper come when the next descent is due. `length` is for any season that begins.
 pub fn let_die_roll(edit state: State, length: season.Length = 100) {
   if state.next_descent_at is none { state.keep_time(Moment.epoch(), 3m, length) }
   due = state.next_descent_at else panic("the timekeeper has been")

@@ -1,12 +1,5 @@
 import ./fixtures { at }
 
-test "every column gets its turn as the gate" {
-  var mountain = Mountain.new(), gates = Set<Int>()
-  for _ in 0..13 { gates.add(mountain.descend().landings[0].tip.onto.column) }
-
-  expect gates.size == 13
-}
-
 test "the gate starts at F, and moves five columns east each time" {
   var mountain = Mountain.new(), gates = List<Text>()
   for _ in 0..14 { gates.push(mountain.descend().landings[0].tip.onto.label()) }

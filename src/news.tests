@@ -1,13 +1,13 @@
 import random
-import ./fixtures { at, let_die_roll, missed_news, orders_in, two_villages }
+import ./fixtures { at, give, let_die_roll, missed_news, two_villages }
 
 test "a client that's far behind hears the last 100 events in order, with the lookout's word then" {
   var state = two_villages(), expected = List<Text>()
   length = each(14, 100)  // Descent 14 pays F8.
-  _ = state.give_orders("ash", orders_in("claim F8"))
+  _ = give(edit state, "ash", "claim F8")
   for number in 1..=60 {
     order = if state.mountain.works.is_empty() { "bank A2" } else { "level A2" }
-    _ = state.give_orders("elm", orders_in(order))
+    _ = give(edit state, "elm", order)
     grain = state.village("ash").harvested
     let_die_roll(edit state, length)
     expected.push("* The lookout expects {state.village("ash").harvested - grain} grain for you.")
@@ -34,7 +34,7 @@ fn add_event(edit state: State, edit rng: random.Rng) -> Text? {
   }
 
   verb = if state.mountain.works.has(at(plot)) { "level" } else { "bank" }
-  _ = state.give_orders(village, orders_in("{verb} {plot}"))
+  _ = give(edit state, village, "{verb} {plot}")
   if name == "ash" { none } else { "* elm {verb}ed {plot}." }
 }
 

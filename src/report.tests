@@ -1,4 +1,4 @@
-import ./fixtures { let_die_roll, orders_in, two_villages }
+import ./fixtures { give, let_die_roll, longest_season, orders_in, two_villages }
 
 // ## Villages
 
@@ -19,8 +19,8 @@ fn ranks(state: State, viewer: Name?) -> Text {
 
 test "the ranking has the first 20 and the viewer's own, and ties go by name" {
   var state = twenty_seven_villages()
-  _ = state.give_orders("y", orders_in("claim F8"))
-  _ = state.give_orders("x", orders_in("claim F5"))
+  _ = give(edit state, "y", "claim F8")
+  _ = give(edit state, "x", "claim F5")
   let_die_roll(edit state)
 
   leaders = "1. y 2. x 3. a 4. aa 5. b 6. c 7. d 8. e 9. f 10. g "
@@ -33,10 +33,10 @@ test "the ranking has the first 20 and the viewer's own, and ties go by name" {
 
 test "the ranking goes by all that was harvested this season, and not by what's left" {
   var state = two_villages()
-  _ = state.give_orders("ash", orders_in("claim F5"))
-  _ = state.give_orders("elm", orders_in("claim F8"))
+  _ = give(edit state, "ash", "claim F5")
+  _ = give(edit state, "elm", "claim F8")
   let_die_roll(edit state)
-  _ = state.give_orders("elm", orders_in("claim F9"))
+  _ = give(edit state, "elm", "claim F9")
   expect ranking(state, none) == "1. elm: 6 harvested, 2 fields\n2. ash: 2 harvested, 1 field"
 
   for _ in 1..100 { let_die_roll(edit state) }
@@ -46,7 +46,7 @@ test "the ranking goes by all that was harvested this season, and not by what's 
 test "the ranking says which villages are deserted" {
   var state = two_villages()
   for _ in 0..1_000 { let_die_roll(edit state) }
-  _ = state.give_orders("elm", orders_in("bank A2"))
+  _ = give(edit state, "elm", "bank A2")
   expect ranking(state, none)
     == "1. ash: 0 harvested, 0 fields, deserted\n2. elm: 0 harvested, 0 fields"
 }
@@ -54,7 +54,7 @@ test "the ranking says which villages are deserted" {
 test "the ranking shows wins between the fields and desertion" {
   var state = two_villages()
   for line in ["claim F8", "claim L6"] {
-    _ = state.give_orders("elm", orders_in(line))
+    _ = give(edit state, "elm", line)
     let_die_roll(edit state, 1)
   }
 
@@ -76,7 +76,7 @@ expect receipt(orders_in("claim F6, level F6, bank F7"), Cost { grain: 5, labor:
 
 test "where the die lands twice, the forecast's map shows the face that pays" {
   var state = two_villages()
-  _ = state.give_orders("ash", orders_in("claim F5, dig F6 w, dig E6 n, dig E5 e"))
+  _ = give(edit state, "ash", "claim F5, dig F6 w, dig E6 n, dig E5 e")
   touches = state.mountain.forecast().landings.filter(landing => landing.tip.onto.label() == "F5")
   expect touches.map(landing => landing.die.bottom) == [2, 1]
 
@@ -100,11 +100,11 @@ test "the forecast names the gate, and the faces that the last descent left" {
 
 test "a later forecast marks the fields that are deserted today, and not those that will be" {
   var state = two_villages()
-  _ = state.give_orders("ash", orders_in("claim A5"))
-  for _ in 0..999 { let_die_roll(edit state, 10_000) }
+  _ = give(edit state, "ash", "claim A5")
+  for _ in 0..999 { let_die_roll(edit state, longest_season) }
   expect later_forecast(state, 2, none, Moment.epoch()).contains("\n 5 |  .a ")
 
-  let_die_roll(edit state, 10_000)
+  let_die_roll(edit state, longest_season)
   expect later_forecast(state, 1, none, Moment.epoch()).contains("\n 5 |  .? ")
 }
 

@@ -1,54 +1,46 @@
 import random
 import ./chart
-import ./fixtures { let_die_roll, numbered_name, orders_in, two_villages }
+import ./fixtures { give, let_die_roll, longest_season, numbered_name, two_villages }
 import ./village { Placing }
-
-// As in the store, the orders edit a draft, which is kept only if they succeed.
-fn State.order(edit self, name: Name, line: Str) -> Cost {
-  var draft = copy self
-  cost = draft.give_orders(name, orders_in(line))
-  self = draft
-  cost
-}
 
 // ## Fields
 
 test "a first field is free, and a second takes grain" {
   var state = two_villages()
-  expect state.order("ash", "claim F5").grain == 0
-  expect state.order("ash", "claim F6") fails :short_of_grain(5)
-  expect state.order("ash", "claim G6") fails :short_of_grain(10)
+  expect give(edit state, "ash", "claim F5").grain == 0
+  expect give(edit state, "ash", "claim F6") fails :short_of_grain(5)
+  expect give(edit state, "ash", "claim G6") fails :short_of_grain(10)
 }
 
 test "rock, and a field that's held, can't be claimed" {
   var state = two_villages()
-  _ = state.order("ash", "claim F5")
-  expect state.order("elm", "claim F4") fails :bare_rock(_)
-  expect state.order(each("ash", "elm"), "claim F5") fails :held(_, "ash")
+  _ = give(edit state, "ash", "claim F5")
+  expect give(edit state, "elm", "claim F4") fails :bare_rock(_)
+  expect give(edit state, each("ash", "elm"), "claim F5") fails :held(_, "ash")
 }
 
 test "grain buys a field, and the score stays" {
   var state = two_villages()
-  _ = state.order("ash", "claim F8")
-  _ = state.descend()
-  expect state.order("ash", "claim F9").grain == 5
+  _ = give(edit state, "ash", "claim F8")
+  let_die_roll(edit state)
+  expect give(edit state, "ash", "claim F9").grain == 5
   expect (state.village("ash").grain, state.village("ash").harvested) == (1, 6)
-  expect state.order("ash", "claim F10") fails :short_of_grain(9)
+  expect give(edit state, "ash", "claim F10") fails :short_of_grain(9)
 }
 
 test "a field can be taken after 1,000 descents without an order, unless its village comes back" {
   var state = two_villages()
-  _ = state.order("ash", "claim A5")
-  for _ in 0..999 { _ = state.descend() }
-  expect state.order("elm", "claim A5") fails :held(_, "ash")
+  _ = give(edit state, "ash", "claim A5")
+  for _ in 0..999 { let_die_roll(edit state, longest_season) }
+  expect give(edit state, "elm", "claim A5") fails :held(_, "ash")
 
-  _ = state.descend()
+  let_die_roll(edit state, longest_season)
   expect chart.relief(state, "elm").contains(" 5 | 50? ")
   if each(true, false) {
-    _ = state.order("ash", "bank A2")
-    expect state.order("elm", "claim A5") fails :held(_, "ash")
+    _ = give(edit state, "ash", "bank A2")
+    expect give(edit state, "elm", "claim A5") fails :held(_, "ash")
   } else {
-    _ = state.order("elm", "claim A5")
+    _ = give(edit state, "elm", "claim A5")
     expect state.mountain.fields.values() == ["elm"]
   }
 }
@@ -57,55 +49,56 @@ test "a field can be taken after 1,000 descents without an order, unless its vil
 
 test "labor runs out, and each descent restores it without saving any up" {
   var state = two_villages()
-  expect state.order("ash", "dig A5 e, dig A6 e, level A5, bank A7").labor == 7
-  expect state.order("ash", "dig A8 e") fails :short_of_labor(1)
-  expect state.order("elm", "dig A8 e").labor == 2
+  expect give(edit state, "ash", "dig A5 e, dig A6 e, level A5, bank A7").labor == 7
+  expect give(edit state, "ash", "dig A8 e") fails :short_of_labor(1)
+  expect give(edit state, "elm", "dig A8 e").labor == 2
 
-  _ = state.descend()
-  expect state.order("ash", "dig B5 e, dig B6 e, dig B7 e, dig B8 e").labor == 8
-  expect state.order("ash", "bank B9") fails :short_of_labor(1)
+  let_die_roll(edit state)
+  expect give(edit state, "ash", "dig B5 e, dig B6 e, dig B7 e, dig B8 e").labor == 8
+  expect give(edit state, "ash", "bank B9") fails :short_of_labor(1)
 }
 
 test "anyone may work open ground, but only its village may work a field" {
   var state = two_villages()
-  _ = state.order("ash", "claim F8, dig F8 e, bank F9")
-  expect state.order("elm", each("level F8", "bank F8", "dig F8 w")) fails :held(_, "ash")
-  expect state.order("elm", "dig F9 w") fails :already_built(_)
-  expect state.order("elm", "level F10") fails :nothing_built(_)
-  expect state.order("elm", "level F9, dig F9 w").labor == 4
+  _ = give(edit state, "ash", "claim F8, dig F8 e, bank F9")
+  expect give(edit state, "elm", each("level F8", "bank F8", "dig F8 w")) fails :held(_, "ash")
+  expect give(edit state, "elm", "dig F9 w") fails :already_built(_)
+  expect give(edit state, "elm", "level F10") fails :nothing_built(_)
+  expect give(edit state, "elm", "level F9, dig F9 w").labor == 4
 }
 
 test "a chute brings the die to a field once, and takes it from a rival's" {
   var state = two_villages()
-  _ = state.order("ash", "claim F8")
-  _ = state.order("elm", "claim E5, dig F4 w")
-  _ = state.descend()
+  _ = give(edit state, "ash", "claim F8")
+  _ = give(edit state, "elm", "claim E5, dig F4 w")
+  let_die_roll(edit state)
   expect (state.village("ash").grain, state.village("elm").grain) == (0, 2)
   expect state.mountain.works.is_empty()
 }
 
 // ## Descents
 
-fn State.descents_at(edit self, since_start: Duration) -> Size {
+// Has the timekeeper come at that time, even if no descent is due, and counts the descents so far.
+fn State.keep_time_at(edit self, since_start: Duration) -> Size {
   @keep_time(Moment.epoch() + since_start, 3m, 100)
   @mountain.descents
 }
 
 test "the die rolls once when it's due, however late the timekeeper is" {
   var state = State.new()
-  expect state.descents_at(0s) == 0
-  expect state.descents_at(179s) == 0
-  expect state.descents_at(3m) == 1
-  expect state.descents_at(3m) == 1
-  expect state.descents_at(24h) == 2
-  expect state.descents_at(24h + 1s) == 2
+  expect state.keep_time_at(0s) == 0
+  expect state.keep_time_at(179s) == 0
+  expect state.keep_time_at(3m) == 1
+  expect state.keep_time_at(3m) == 1
+  expect state.keep_time_at(24h) == 2
+  expect state.keep_time_at(24h + 1s) == 2
 }
 
 test "a clock that's set back delays the die by one interval at most" {
   var state = State.new()
-  expect state.descents_at(24h) == 0
-  expect state.descents_at(0s) == 0
-  expect state.descents_at(3m) == 1
+  expect state.keep_time_at(24h) == 0
+  expect state.keep_time_at(0s) == 0
+  expect state.keep_time_at(3m) == 1
 }
 
 // Its villages have tried to put fields and works on random plots.
@@ -117,7 +110,7 @@ fn crowded_game(edit rng: random.Rng, length: season.Length) -> State {
     state.found(name, "hash")
     for form in ["claim _", "bank _", "bank _", "dig _ e", "dig _ w", "dig _ n"] {
       plot = Plot { column: rng.below(13), row: rng.below(16) }
-      _ = state.order(name, form.replace("_", plot.label())) catch _ { continue }
+      _ = give(edit state, name, form.replace("_", plot.label())) catch _ { continue }
     }
   }
 
@@ -139,7 +132,7 @@ test "the mountain that the lookout foresees is the one that time brings, in any
 test "until the season's length is set, the lookout sees ahead only over clear land" {
   var state = two_villages()
   expect state.mountain_after(12).descents == 12
-  _ = state.order("ash", each("claim L6", "bank A9"))
+  _ = give(edit state, "ash", each("claim L6", "bank A9"))
   expect state.mountain_after(1) fails :season_not_set
 }
 
@@ -147,7 +140,7 @@ test "until the season's length is set, the lookout sees ahead only over clear l
 
 test "the count toward desertion carries on through seasons" {
   var state = two_villages()
-  _ = state.order("ash", "claim F8")
+  _ = give(edit state, "ash", "claim F8")
   for _ in 0..999 { let_die_roll(edit state, 7) }
   expect not state.is_deserted("ash")
 
@@ -157,7 +150,9 @@ test "the count toward desertion carries on through seasons" {
 
 test "a descent that's overdue in a game from before seasons is the first of season 1" {
   var state = two_villages()
-  _ = state.order("ash", "claim F8")
+  _ = give(edit state, "ash", "claim F8")
+
+  // This skips the timekeeper, who would set a season's length, as the older server never did.
   _ = state.descend()
   state.next_descent_at = Moment.epoch()
 
@@ -207,7 +202,7 @@ test "a season ends for 10,000 villages, even if all of them tie" {
 
 test "only the latest events are kept" {
   var state = State.new()
-  for turn in 0..=150 { _ = state.descents_at(3m * turn) }
+  for _ in 0..150 { let_die_roll(edit state) }
 
   for number in 0..=150 {
     expect (state.event(number) is not none) == (50 <= number < 150)
