@@ -80,7 +80,8 @@ spec fn State.is_level(self) -> Bool {
 }
 
 spec fn die_has_waited(before: State, after: State) -> Bool {
-  after.mountain.die == before.mountain.die and after.mountain.gate() == before.mountain.gate()
+  after.mountain.die == before.mountain.die
+    and after.mountain.entry_column() == before.mountain.entry_column()
 }
 
 // Between descents, a change is just the one founding or the one village's orders that it

@@ -6,7 +6,7 @@ pub type Height = Int where 10 <= it <= 99
 pub type Work = chute(Direction) | bank
 pub type Works = Map<Plot, Work>
 
-// The ledges and gullies bend each gate's path, and lead no more than three gates to one plot.
+// The ledges and gullies bend each entry column's path, and lead no more than three to one plot.
 const relief: [[Height; column_count]; row_count] = [
   [66, 66, 66, 63, 66, 66, 66, 66, 66, 67, 64, 65, 65],
   [63, 64, 65, 62, 65, 65, 65, 65, 65, 66, 63, 60, 63],

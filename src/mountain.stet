@@ -12,9 +12,9 @@ import ./village { Name }
 pub const rock_rows = 4  // Nothing grows this high, which leaves room to steer above every field.
 pub const grain_per_field_held = 5
 
-// The gate moves this many columns each time, so that every column gets its turn.
-const gate_stride = 5
-const first_gate = 5
+// The entry moves this many columns each time, so that every column gets its turn.
+const entry_stride = 5
+const first_entry_column = 5
 
 pub type Mountain {
   pub readonly fields: Fields = Map(),
@@ -22,7 +22,7 @@ pub type Mountain {
   pub readonly die: Die = Die.new(),
   pub readonly descents: Size = 0,
 }
-  // Only a descent moves the die or its gate.
+  // Only a descent moves the die or its entry column.
   claim every method except [descend] { @die == old @die and @descents == old @descents }
 
 pub Mountain is store.Row
@@ -39,7 +39,7 @@ pub fn Mountain.is_clear(self) -> Bool { @fields.is_empty() and @works.is_empty(
 // ## Fields
 
 pub spec fn Mountain.field_count(self, name: Name) -> Int {
-  @fields.entry_list().count(entry => entry.value == name)
+  @fields.entry_list().count(field => field.value == name)
 }
 
 pub fn Mountain.fields_of(self, name: Name) -> List<Plot> {
@@ -70,7 +70,10 @@ pub fn Mountain.build(edit self, name: Name, plot: Plot, work: Work) {
   }
 
   @check_may_work(name, plot)
-  if work is :bank and plot == Plot { column: @gate(), row: 0 } { fail Refusal.bank_at_entry(plot) }
+  if work is :bank and plot == Plot { column: @entry_column(), row: 0 } {
+    fail Refusal.bank_at_entry(plot)
+  }
+
   if @works.has(plot) { fail Refusal.already_built(plot) }
   @works[plot] = work
 }
@@ -86,11 +89,12 @@ fn Mountain.check_may_work(self, name: Name, plot: Plot) {
 
 // ## Descents
 
-pub fn Mountain.gate(self) -> Column {
+// The next descent enters on the top plot of this column.
+pub fn Mountain.entry_column(self) -> Column {
   // It's column F at first, and five columns further east each time, wrapping around.
   claim result == (5 + 5 * @descents) % 13
 
-  (first_gate + @descents * gate_stride) % grid.column_count
+  (first_entry_column + @descents * entry_stride) % grid.column_count
 }
 
 // All the rules of a descent, and the mountain that it leaves.
@@ -103,7 +107,11 @@ pub spec fn is_descent(before: Mountain, descent: Descent, after: Mountain) -> B
 
 // The rules that hold even of a descent after which the mountain is cleared.
 pub spec fn rolls_and_pays(before: Mountain, descent: Descent, after: Mountain) -> Bool {
-  steering.is_route(descent.landings.map(landing => landing.tip), before.works, before.gate())
+  steering.is_route(
+    descent.landings.map(landing => landing.tip),
+    before.works,
+    before.entry_column(),
+  )
     and harvest.rolls_from(before.die, descent.landings)
     and descent.landings.last()?.die == after.die
     and harvest.pays_first_touches(before.fields, descent.landings)
@@ -116,8 +124,8 @@ pub spec fn rolls_and_pays(before: Mountain, descent: Descent, after: Mountain) 
 pub fn Mountain.descend(edit self) -> Descent uses nothing {
   claim is_descent(old self, result, self)
 
-  gate = @gate()
-  landings = harvest.reap(@die, route.tumble(edit @works, gate), @fields)
+  entry_column = @entry_column()
+  landings = harvest.reap(@die, route.tumble(edit @works, entry_column), @fields)
   @die = landings.last()?.die else panic("the die always lands")
   @descents += 1
   Descent { number: @descents, landings }
@@ -127,7 +135,8 @@ pub fn Mountain.descend(edit self) -> Descent uses nothing {
 pub fn Mountain.forecast(self) -> Descent {
   spec tips = result.landings.map(landing => landing.tip)
 
-  claim steering.is_route(tips, @works, @gate()) and harvest.rolls_from(@die, result.landings)
+  claim steering.is_route(tips, @works, @entry_column())
+    and harvest.rolls_from(@die, result.landings)
 
   var imagined = copy self
   imagined.descend()
@@ -159,7 +168,7 @@ pub proof fn forecast_holds(earlier: Mountain, later: Mountain) {
   steering.there_is_only_one_route(
     earlier.works,
     later.works,
-    earlier.gate(),
+    earlier.entry_column(),
     first.map(landing => landing.tip),
     second.map(landing => landing.tip),
   )

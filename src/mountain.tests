@@ -1,10 +1,12 @@
 import ./fixtures { at }
 
-test "the gate starts at F, and moves five columns east each time" {
-  var mountain = Mountain.new(), gates = List<Text>()
-  for _ in 0..14 { gates.push(mountain.descend().landings[0].tip.onto.label()) }
+test "the entry column starts at F, and moves five columns east each time" {
+  var mountain = Mountain.new(), entries = List<Text>()
+  for _ in 0..14 {
+    entries.push(mountain.descend().landings[0].tip.onto.label())
+  }
 
-  expect gates.join(" ") == "F1 K1 C1 H1 M1 E1 J1 B1 G1 L1 D1 I1 A1 F1"
+  expect entries.join(" ") == "F1 K1 C1 H1 M1 E1 J1 B1 G1 L1 D1 I1 A1 F1"
 }
 
 test "a chute can be dug anywhere but in row 16 and pointing off the map" {

@@ -4,7 +4,7 @@ import ./order { Order }
 import ./refusal { Refusal }
 import ./village { Name }
 
-pub const max_lead = 12  // With the coming descent, that covers every gate.
+pub const max_lead = 12  // With the coming descent, that covers every entry column.
 
 // How many descents after the coming one the lookout is asked about.
 pub type Lead = Int where 1 <= it <= max_lead

@@ -127,7 +127,7 @@ fn describe_descent(state: State, mountain: Mountain, viewer: Name?) -> Text {
   descent = mountain.forecast()
   die = mountain.die
   """
-    Descent {descent.number} starts above column {grid.column_letter(mountain.gate())}, with {die.bottom} down, {die.south} to the south and {die.east} to the east.
+    Descent {descent.number} starts above column {grid.column_letter(mountain.entry_column())}, with {die.bottom} down, {die.south} to the south and {die.east} to the east.
     {chart.path(state, mountain, descent, viewer)}
     Harvest: {harvests(descent)}.
     """

@@ -88,7 +88,7 @@ test "where the die lands twice, the forecast's map shows the face that pays" {
   expect state.village("ash").grain == 2
 }
 
-test "the forecast names the gate, and the faces that the last descent left" {
+test "the forecast names the entry column, and the faces that the last descent left" {
   var state = State.new()
   let_die_roll(edit state)
   die = Mountain.new().forecast().landings.last()?.die else panic("the die always lands")

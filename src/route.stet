@@ -98,9 +98,11 @@ fn steer(works: Works, motion: Motion) -> (Motion, Plot?) {
   (aside else wanted, wanted.plot)
 }
 
-// The first tip is south from the ridge, onto the top plot of the gate's column.
-pub spec fn enters_at(tips: [Tip], gate: Column) -> Bool {
-  tips.first() is some(tip) and tip.heading is :south and tip.onto == Plot { column: gate, row: 0 }
+// The first tip is south from the ridge, onto the top plot of the entry column.
+pub spec fn enters_at(tips: [Tip], entry_column: Column) -> Bool {
+  tips.first() is some(tip)
+    and tip.heading is :south
+    and tip.onto == Plot { column: entry_column, row: 0 }
 }
 
 // The die stops as soon as it's in the valley, and strikes nothing more.
@@ -126,13 +128,13 @@ pub spec fn crushes_what_it_meets(tips: [Tip], before: Works, after: Works) -> B
   }
 }
 
-// Sends the die from a gate on the ridge to the valley, and removes the works that it crushes.
-pub fn tumble(edit works: Works, gate: Column) -> List<Tip> uses nothing {
+// Sends the die from the ridge to the valley, and removes the works that it crushes.
+pub fn tumble(edit works: Works, entry_column: Column) -> List<Tip> uses nothing {
   // Whatever is built, the die reaches the valley, one plot at a time.
   claim terminates
   claim never panics
   claim rests_in_valley(result)
-  claim enters_at(result, gate)
+  claim enters_at(result, entry_column)
   claim is_unbroken(result)
 
   claim is_steered(result, old works)
@@ -140,7 +142,7 @@ pub fn tumble(edit works: Works, gate: Column) -> List<Tip> uses nothing {
 
   var tips = List<Tip>()
   var motion = Motion {
-    plot: Plot { column: gate, row: 0 },
+    plot: Plot { column: entry_column, row: 0 },
     heading: :south,
     momentum: first_momentum,
   }
@@ -148,9 +150,9 @@ pub fn tumble(edit works: Works, gate: Column) -> List<Tip> uses nothing {
   while motion.plot.row < valley_row {
     decreases motion.energy()
     invariant if tips.is_empty() {
-      motion.heading is :south and motion.plot == Plot { column: gate, row: 0 }
+      motion.heading is :south and motion.plot == Plot { column: entry_column, row: 0 }
     } else {
-      enters_at(tips, gate)
+      enters_at(tips, entry_column)
     }
 
     invariant if tips.last() is some(last) { last.onto.neighbor(motion.heading) == motion.plot }

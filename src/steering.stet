@@ -12,8 +12,8 @@ pub spec data Position { plot: Plot, heading: Direction, momentum: Int, works: S
 
 // ## A whole route
 
-pub spec fn is_route(tips: [Tip], works: Works, gate: Column) -> Bool {
-  route.enters_at(tips, gate)
+pub spec fn is_route(tips: [Tip], works: Works, entry_column: Column) -> Bool {
+  route.enters_at(tips, entry_column)
     and route.is_unbroken(tips)
     and route.rests_in_valley(tips)
     and is_steered(tips, works)
@@ -138,16 +138,16 @@ pub proof fn there_is_only_one_way(
 pub proof fn there_is_only_one_route(
   works: Works,
   same: Works,
-  gate: Column,
+  entry_column: Column,
   one: [Tip],
   other: [Tip],
 ) {
   require SpecMap.of(works) == SpecMap.of(same),
-    is_route(one, works, gate),
-    is_route(other, same, gate)
+    is_route(one, works, entry_column),
+    is_route(other, same, entry_column)
   claim one.size == other.size and start_alike(one, other, one.size)
 
-  routes_agree_up_to(works, same, gate, one, other, min(one.size, other.size) - 1)
+  routes_agree_up_to(works, same, entry_column, one, other, min(one.size, other.size) - 1)
 }
 
 pub spec fn start_alike(one: [Tip], other: [Tip], count: Int) -> Bool {

@@ -18,21 +18,21 @@ pub proof fn equal_positions_turn_alike(
 proof fn routes_agree_up_to(
   works: Works,
   same: Works,
-  gate: Column,
+  entry_column: Column,
   one: [Tip],
   other: [Tip],
   at: Int,
 ) {
   require SpecMap.of(works) == SpecMap.of(same),
-    is_route(one, works, gate),
-    is_route(other, same, gate)
+    is_route(one, works, entry_column),
+    is_route(other, same, entry_column)
   require 0 <= at < min(one.size, other.size)
   decreases at
   claim start_alike(one, other, at + 1)
   claim position(works, one[..at], one[at]) == position(same, other[..at], other[at])
 
   if at > 0 {
-    routes_agree_up_to(works, same, gate, one, other, at - 1)
+    routes_agree_up_to(works, same, entry_column, one, other, at - 1)
     equal_positions_turn_alike(
       position(same, other[..at - 1], other[at - 1]),
       position(works, one[..at - 1], one[at - 1]),
