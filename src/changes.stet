@@ -68,7 +68,7 @@ spec fn ends_season_on_time(before: State, after: State) -> Bool {
 }
 
 // Nothing gives one village a better start than another.
-spec fn State.is_level(self) -> Bool {
+spec fn State.is_equal_start(self) -> Bool {
   @mountain.works.is_empty() and every name: Name {
     if @villages.get(name) is some(village) {
       village.grain == 0

@@ -39,7 +39,7 @@ pub fn foresight_holds(
     }
   }
 
-  foreseen = today.mountain_after(count)
+  foreseen = today.foresee_mountain(count)
   proof_only(identical(later.mountain, foreseen))
 }
 

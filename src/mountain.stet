@@ -107,11 +107,8 @@ pub spec fn is_descent(before: Mountain, descent: Descent, after: Mountain) -> B
 
 // The rules that hold even of a descent after which the mountain is cleared.
 pub spec fn rolls_and_pays(before: Mountain, descent: Descent, after: Mountain) -> Bool {
-  steering.is_route(
-    descent.landings.map(landing => landing.tip),
-    before.works,
-    before.entry_column(),
-  )
+  tips = descent.landings.map(landing => landing.tip)
+  steering.is_route(tips, before.works, before.entry_column())
     and harvest.rolls_from(before.die, descent.landings)
     and descent.landings.last()?.die == after.die
     and harvest.pays_first_touches(before.fields, descent.landings)

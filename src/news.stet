@@ -22,11 +22,11 @@ pub fn stories(state: State, edit seen: Size, until: Size, viewer: Name?) -> Lis
 
   // No event is passed over without a word, unless it was the viewer's own doing.
   claim every number in old seen..seen {
-    is_told(state.event(number), result, state.descent_after(old seen), viewer)
+    is_told(state.event(number), result, state.next_descent_to_tell(old seen), viewer)
   }
 
   if seen == until { return [] }
-  next_descent = state.descent_after(seen)
+  next_descent = state.next_descent_to_tell(seen)
   var told = List<Story>()
   while seen < until {
     invariant told.count(each => each.is_paced) == 0

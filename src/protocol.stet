@@ -26,7 +26,7 @@ pub type Request =
 
 pub fn parse(line: [u8]) -> Request {
   text = line.utf8() else fail Refusal.unknown_command
-  (verb, rest) = first_word(text)
+  (verb, rest) = split_at_space(text)
   match verb {
     "found" => {
       (name, password) = parse_credentials(verb, rest)
@@ -54,13 +54,17 @@ pub fn parse(line: [u8]) -> Request {
 }
 
 // Says whether the line's first word is `found` or `login`, even if the rest can't be parsed.
+//
+// This takes in more than `parse` does, on purpose. There only a space ends the first word, so
+// `login` followed by a tab is no command. But its player meant to leave their village, and their
+// next order mustn't count for it. So here any white space ends the word, and any bytes may follow.
 pub fn is_sign_in(line: [u8]) -> Bool {
   verb = line.words().first() else return false
   verb.equals_no_case_ascii("found") or verb.equals_no_case_ascii("login")
 }
 
-// Returns the first word in lower case, and what follows it.
-fn first_word(text: Str) -> (Text, Text) {
+// Returns what's before the first space, in lower case, and what follows it.
+fn split_at_space(text: Str) -> (Text, Text) {
   (word, rest) = text.trim().cut(' ')
   (word.lower_ascii(), (rest else "").trim())
 }
@@ -72,7 +76,7 @@ fn alone(verb: Str, rest: Str, take request: Request) -> Request {
 }
 
 fn parse_credentials(verb: Str, text: Str) -> (Name, Text) {
-  (name, password) = first_word(text)
+  (name, password) = split_at_space(text)
   if password.is_empty() { fail Refusal.usage("{verb} NAME PASSWORD") }
   (Name.of(name) else fail Refusal.bad_name, password)
 }

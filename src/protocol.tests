@@ -25,6 +25,12 @@ expect parse("forecast +{each("+1", "-1", " 1", "1.0", "18446744073709551617")}"
 expect parse("claim") fails :usage("claim PLOT")
 expect parse("claim Z9") fails :bad_plot
 
+test "a sign-in with a tab after its first word is no command, but still asks to sign in" {
+  line = "{each("found", "login")}\tash tumbling-barn"
+  expect parse(line) fails :unknown_command
+  expect is_sign_in(line)
+}
+
 test "any line is parsed or refused" (line: List<u8>) {
   _ = parse(line) catch _ { return }
 }

@@ -46,7 +46,7 @@ pub fn ranking(state: State, viewer: Name?) -> Text {
   for index, score in scores {
     name = score.name
     if index >= ranks_shown and viewer != name { continue }
-    fields = state.mountain.fields_of(name).size.with_noun("field", "fields")
+    fields = counted(state.mountain.fields_of(name).size, "field")
     wins = state.village(name).wins
     var line = "{index + 1}. {name}: {score.harvest} harvested, {fields}"
     if wins > 0 { line.add(", {counted(wins, "win")}") }
@@ -115,7 +115,7 @@ pub fn forecast(state: State, viewer: Name?, now: Moment) -> Text {
 // Shows the descent that comes `lead` after the coming one.
 pub fn later_forecast(state: State, lead: Size, viewer: Name?, now: Moment) -> Text {
   """
-    {describe_descent(state, state.mountain_after(lead), viewer)}
+    {describe_descent(state, state.foresee_mountain(lead), viewer)}
     That is {counted(lead, "descent")} after the coming one.
     {countdown(state, now)}
     {descents_left(state)}

@@ -51,7 +51,7 @@ pub State is saved_state.Stored {
         and after.outcomes == before.outcomes
         and (after.mountain.descents == before.mountain.descents or has_descended(before, after))
     } else {
-      has_ended_season(before, after) and if before.is_valid() { after.is_level() }
+      has_ended_season(before, after) and if before.is_valid() { after.is_equal_start() }
     }
 
     proved require if after.mountain.descents == before.mountain.descents {
@@ -312,7 +312,7 @@ fn State.descend(edit self) -> Descent {
 }
 
 // Returns the mountain as it will stand after that many more descents, if nobody gives an order.
-pub fn State.mountain_after(self, count: Size) -> Mountain {
+pub fn State.foresee_mountain(self, count: Size) -> Mountain {
   claim fails == (@season.last_descent is none and not @mountain.is_clear())
   claim if succeeds { identical(result, @foreseen(count)) }
 
@@ -402,7 +402,7 @@ fn State.announce(edit self, take event: Event) {
 pub fn State.event(self, number: Size) -> Event? { @events.get(number) }
 
 // Returns the descent that followed the first `seen` events, or the forecast if it's yet to come.
-pub fn State.descent_after(self, seen: Size) -> Descent {
+pub fn State.next_descent_to_tell(self, seen: Size) -> Descent {
   for row in @events.all().from(seen) {
     if row.value() is :descended(descent) | :ended_season(descent, _) { return descent }
   }

@@ -125,15 +125,15 @@ test "the mountain that the lookout foresees is the one that time brings, in any
   var later = copy today
   for count in 1..=12 {
     let_die_roll(edit later, 1 + rng.below(5))
-    expect today.mountain_after(count) == later.mountain
+    expect today.foresee_mountain(count) == later.mountain
   }
 }
 
 test "until the season's length is set, the lookout sees ahead only over clear land" {
   var state = two_villages()
-  expect state.mountain_after(12).descents == 12
+  expect state.foresee_mountain(12).descents == 12
   _ = give(edit state, "ash", each("claim L6", "bank A9"))
-  expect state.mountain_after(1) fails :season_not_set
+  expect state.foresee_mountain(1) fails :season_not_set
 }
 
 // ## Seasons
