@@ -7,8 +7,8 @@ import server/listener
 import server/rules
 import server/saved_state
 import ./chart
+import ./feed { Feed }
 import ./manual
-import ./news
 import ./order { Order }
 import ./protocol { Request }
 import ./refusal { Refusal }
@@ -19,7 +19,6 @@ import ./village { Name }
 
 const max_line_size = 512
 const byte_order_mark = "\u{feff}"
-const time_per_tip = 400ms
 
 pub const options: listener.Options = listener.Options {
   idle_timeout: 30m,
@@ -38,7 +37,6 @@ const greeting = """
 
 type Session {
   allowance: sign_in.Allowance,
-  events_seen: Size,
   village: Name? = none,     // This is none for a visitor.
   is_at_start: Bool = true,  // A byte-order mark may still come.
   has_sent_command: Bool = false,
@@ -60,19 +58,20 @@ pub fn handle_connection(edit connection: listener.Connection, allowance: sign_i
   // It saves only orders and foundings, so nothing else that it does can touch a rival.
   claim never uses saved_state.Database.change except [save_orders, sign_in.found]
 
-  var session = Session { allowance, events_seen: database.state().event_count }
+  var session = Session { allowance }, feed = Feed()
   connection.send("{greeting}\n\n")
   while not session.is_over {
     invariant if session.village is some(name) {
       sign_in.found(name: name) returned _ or sign_in.log_in(name: name) returned _
     }
 
-    more_news = session.send_news(edit connection)
+    more_news = feed.send_news(edit connection, session.village)
     connection.mark_idle()  // A shutdown doesn't wait for a connection that is between requests.
     line = session.read_line(edit connection, more_news) else continue
     if line.trim().is_empty() { continue }
     reply = session.respond(connection, line)
-    session.send_reply(edit connection, reply)
+    feed.catch_up(edit connection, reply.event_count, session.village)
+    connection.send("{reply.text}\n\n")
 
     // A player may just watch.
     connection.idle_timeout = if session.village is none { options.idle_timeout } else { forever }
@@ -97,51 +96,6 @@ fn Session.read_line(
 
   if line is not none { @is_at_start = false }
   line
-}
-
-fn Session.send_reply(edit self, edit connection: listener.Connection, reply: Reply) {
-  while @events_seen < reply.event_count {
-    for story in @take_stories(reply.event_count) { send_at_once(edit connection, story.lines) }
-  }
-
-  connection.send("{reply.text}\n\n")
-}
-
-// Sends the news as far as the next descent, and returns a watch that's due when there's more.
-fn Session.send_news(edit self, edit connection: listener.Connection) -> saved_state.Watch {
-  stories = @take_stories(database.state().event_count)
-  more_news = database.watch(state => state.event_count > @events_seen) catch _ {
-    fail listener.EndReason.aborted
-  }
-
-  for story in stories {
-    if story.is_paced {
-      send_slowly(edit connection, story.lines, more_news)
-    } else {
-      send_at_once(edit connection, story.lines)
-    }
-  }
-
-  more_news
-}
-
-fn Session.take_stories(edit self, until: Size) -> List<news.Story> {
-  news.stories(database.state(), edit @events_seen, until, @village)
-}
-
-fn send_at_once(edit connection: listener.Connection, lines: [Text]) {
-  connection.send("{lines.join("\n")}\n\n")
-}
-
-// The rest comes at once if the player types or there's more news, so nothing waits for the show.
-fn send_slowly(edit connection: listener.Connection, lines: [Text], more_news: saved_state.Watch) {
-  for line in lines {
-    connection.send("{line}\n")
-    connection.mark_idle()
-    _ = connection.wait_for_input_or(more_news.key, time_per_tip, () => more_news.is_due())
-  }
-
-  connection.send("\n")
 }
 
 fn Session.respond(edit self, connection: listener.Connection, line: [u8]) -> Reply {
