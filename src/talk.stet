@@ -8,6 +8,7 @@ import server/rules
 import server/saved_state
 import ./chart
 import ./feed { Feed }
+import ./input
 import ./manual
 import ./order { Order }
 import ./protocol { Request }
@@ -16,9 +17,6 @@ import ./report
 import ./sign_in
 import ./state { database, State }
 import ./village { Name }
-
-const max_line_size = 512
-const byte_order_mark = "\u{feff}"
 
 pub const options: listener.Options = listener.Options {
   idle_timeout: 30m,
@@ -37,8 +35,7 @@ const greeting = """
 
 type Session {
   allowance: sign_in.Allowance,
-  village: Name? = none,     // This is none for a visitor.
-  is_at_start: Bool = true,  // A byte-order mark may still come.
+  village: Name? = none,  // This is none for a visitor.
   has_sent_command: Bool = false,
   is_over: Bool = false,
 }
@@ -60,42 +57,24 @@ pub fn handle_connection(edit connection: listener.Connection, allowance: sign_i
 
   var session = Session { allowance }, feed = Feed()
   connection.send("{greeting}\n\n")
-  while not session.is_over {
+  var line = input.first_line(edit connection, edit feed)
+  loop {
     invariant if session.village is some(name) {
       sign_in.found(name: name) returned _ or sign_in.log_in(name: name) returned _
     }
 
-    more_news = feed.send_news(edit connection, session.village)
-    connection.mark_idle()  // A shutdown doesn't wait for a connection that is between requests.
-    line = session.read_line(edit connection, more_news) else continue
-    if line.trim().is_empty() { continue }
-    reply = session.respond(connection, line)
-    feed.catch_up(edit connection, reply.event_count, session.village)
-    connection.send("{reply.text}\n\n")
+    if not line.trim().is_empty() {
+      reply = session.respond(connection, line)
+      feed.catch_up(edit connection, reply.event_count, session.village)
+      connection.send("{reply.text}\n\n")
+      if session.is_over { return }
 
-    // A player may just watch.
-    connection.idle_timeout = if session.village is none { options.idle_timeout } else { forever }
+      // A player may just watch.
+      connection.idle_timeout = if session.village is none { options.idle_timeout } else { forever }
+    }
+
+    line = input.next_line(edit connection, edit feed, session.village)
   }
-}
-
-// Returns none if there's no line yet, as when news comes first.
-fn Session.read_line(
-  edit self,
-  edit connection: listener.Connection,
-  more_news: saved_state.Watch,
-) -> List<u8>? {
-  // A limit of 1, with the room that's left for a CR, stops the read at three bytes, which may be a
-  // byte-order mark. A peek would hold up the news, and a wait for input can't be evicted.
-  limit = if @is_at_start { 1 } else { max_line_size }
-  line = connection.read_line_or(limit, more_news.key, () => more_news.is_due()) catch :too_long {
-    if not @is_at_start { fail listener.EndReason.too_long }
-    if connection.buffered().starts_with(byte_order_mark) { connection.skip(byte_order_mark.size) }
-    @is_at_start = false
-    return none
-  }
-
-  if line is not none { @is_at_start = false }
-  line
 }
 
 fn Session.respond(edit self, connection: listener.Connection, line: [u8]) -> Reply {
