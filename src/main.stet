@@ -9,6 +9,7 @@ import server/account
 import server/listener
 import server/saved_state
 import ./season
+import ./session
 import ./state { database, State }
 import ./talk
 import ./timekeeper
@@ -17,7 +18,7 @@ import ./village { Village }
 
 // The server saves nothing but orders, foundings and the time. Each of these saves one change.
 claim never uses saved_state.Database.change except [
-  talk.save_orders,
+  session.save_orders,
   sign_in.found,
   timekeeper.save_time,
 ]
