@@ -1,6 +1,6 @@
 // The saved game. Each change edits a draft, which is discarded if the change fails, so a method
 // doesn't have to undo its earlier edits.
-part changes, foresight
+part state/changes, state/foresight
 
 import server/saved_state
 import server/store
@@ -98,10 +98,6 @@ pub fn State.is_deserted(self, name: Name) -> Bool {
   @village(name).is_deserted(@mountain.descents)
 }
 
-pub spec fn State.is_playing(self, name: Name) -> Bool {
-  @villages.get(name) is some(village) and not village.is_deserted(@mountain.descents)
-}
-
 // ## Orders
 
 // Carries out a village's orders in turn, and returns what it paid for them.
@@ -165,25 +161,6 @@ pub fn State.give_orders(edit self, name: Name, orders: [Order]) -> Cost {
   cost
 }
 
-// Every other village that's still playing keeps its fields, with whatever stands on them.
-spec fn spares_rivals(before: State, after: State, name: Name) -> Bool {
-  every plot: Plot {
-    if before.mountain.fields.get(plot) is some(owner)
-        and owner != name
-        and before.is_playing(owner) {
-      after.mountain.fields.get(plot) == owner
-        and after.mountain.works.get(plot) == before.mountain.works.get(plot)
-    }
-  }
-}
-
-spec fn grants_only_to(before: State, after: State, name: Name) -> Bool {
-  every plot: Plot {
-    owner = after.mountain.fields.get(plot)
-    owner == name or owner == before.mountain.fields.get(plot)
-  }
-}
-
 fn State.carry_out(edit self, name: Name, order: Order) -> Cost {
   spec start = empty_plan(old @mountain, name)
 
@@ -221,30 +198,6 @@ pub fn State.needs_timekeeper(self, now: Moment, interval: Duration) -> Bool {
 fn State.needs_new_time(self, now: Moment, interval: Duration) -> Bool {
   due = @next_descent_at else return true
   now >= due or due - now > interval
-}
-
-// The next descent is a whole interval after one that's due, and is never put off.
-pub spec fn State.next_descent_as_of(self, now: Moment, interval: Duration) -> Moment {
-  if @next_descent_at is some(due) and now < due {
-    min(due, now + interval)
-  } else {
-    now + interval
-  }
-}
-
-spec fn State.last_descent_given(self, length: Int) -> Int {
-  if @season.last_descent is some(last) { last } else { @mountain.descents + length }
-}
-
-// A season that begins has that many descents, and one that's under way keeps its own.
-pub spec fn counts_off_seasons(before: State, after: State, length: Int) -> Bool {
-  last = before.last_descent_given(length)
-  next = after.season.last_descent else return false
-  if before.mountain.descents < after.mountain.descents == last {
-    after.season.number == before.season.number + 1 and next == last + length
-  } else {
-    after.season.number == before.season.number and next == last
-  }
 }
 
 // Descents that were missed while the server was down aren't made up. `length` is for a season that
