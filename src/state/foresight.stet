@@ -1,5 +1,25 @@
-// Why the lookout is right about later descents. The server runs none of this.
+// How the lookout sees later descents, and why it's right.
 part of state
+
+// Returns the mountain as it will stand after that many more descents, if nobody gives an order.
+pub fn State.foresee_mountain(self, count: Size) -> Mountain {
+  claim fails == (@season.last_descent is none and not @mountain.is_clear())
+  claim if succeeds { identical(result, @foreseen(count)) }
+
+  if @season.last_descent is none and not @mountain.is_clear() { fail Refusal.season_not_set }
+
+  // Once the land is clear it stays so, and it doesn't matter when later seasons end.
+  var imagined = copy @mountain
+  for done in 0..count {
+    invariant identical(imagined, @foreseen(done))
+
+    imagined = imagined.after_descent(@season.last_descent)
+  }
+
+  imagined
+}
+
+// ## The proof, which the server never runs
 
 spec fn State.foreseen(self, count: Int) -> Mountain {
   if count <= 0 { @mountain } else { @foreseen(count - 1).after_descent(@season.last_descent) }
