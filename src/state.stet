@@ -30,13 +30,21 @@ pub State is store.Tables
 pub State is saved_state.Stored {
   // These are proved of every change that the server saves, including any that's added later.
   fn rules(before: State, after: State, edit tx: saved_state.Tx) {
+    // Between descents the die waits, nobody gains, and the ground changes only by paid orders. A
+    // descent never comes early.
     proved require if after.mountain.descents == before.mountain.descents {
-      die_has_waited(before, after) and nobody_has_gained(before, after)
+      die_has_waited(before, after)
+        and nobody_has_gained(before, after)
+        and is_as_announced(before, after)
     } else {
       before.next_descent_at is some(due) and due <= tx.now
     }
 
+    // A season ends exactly once, with the descent that was announced as its last.
     proved require ends_season_on_time(before, after)
+
+    // Within a season, players keep their fields, results stand, and a descent goes as forecast.
+    // At its end, whoever harvested most wins, and all villages start again equal.
     proved require if after.season.number == before.season.number {
       keeps_players_fields(before, after)
         and after.outcomes == before.outcomes
@@ -45,11 +53,11 @@ pub State is saved_state.Stored {
       has_ended_season(before, after) and if before.is_valid() { after.is_equal_start() }
     }
 
-    proved require if after.mountain.descents == before.mountain.descents {
-      is_as_announced(before, after)
-    }
-
+    // No village is removed, or has its password changed.
     proved require keeps_passwords(before, after)
+
+    // Each descent restores everyone's labor, and no village is deserted early. A new game is
+    // valid, so this keeps every later one valid too.
     proved require if before.is_valid() { after.is_valid() and hastens_no_desertion(before, after) }
   }
 }
