@@ -40,3 +40,20 @@ pub fn place(harvest: Int, harvests: [Int]) -> Int {
 
   1 + harvests.size - harvests.partition_point(other => other <= harvest)
 }
+
+// The winners and the places are worked out separately, and this shows that they agree.
+pub proof fn only_winners_come_first(season: Season, scores: [Score], score: Score) {
+  require scores.has(score)
+  require every other in scores {
+    if other.name == score.name { other == score }
+  }
+
+  spec outcome = season.outcome(scores)
+  spec harvests = scores.map(each => each.harvest).sorted()
+  claim outcome.winners.has(score.name)
+    == (score.harvest > 0 and place(score.harvest, harvests) == 1)
+
+  // Nobody harvested more than the winners, and if there are any, somebody harvested that much.
+  prove every other in harvests { other <= outcome.harvest }
+  prove if outcome.harvest > 0 { harvests.has(outcome.harvest) }
+}

@@ -182,6 +182,26 @@ spec fn is_settled(
     }
 }
 
+// Each village is listed with what it has harvested this season, and nothing else is.
+spec fn are_scores_of(state: State, scores: [Score]) -> Bool {
+  are_right = every score in scores {
+    state.villages.get(score.name)?.season_harvest() == score.harvest
+  }
+
+  are_right and every name: Name {
+    if state.villages.has(name) {
+      any score in scores { score.name == name }
+    }
+  }
+}
+
+// If there's a village of that name, it has finished the season as the outcome says.
+spec fn is_placed(before: State, after: State, name: Name, outcome: Outcome) -> Bool {
+  was = before.villages.get(name) else return not after.villages.has(name)
+  has_won = outcome.winners.has(name)
+  has_finished(was, after.villages.get(name), outcome.season, was.season_harvest(), has_won)
+}
+
 // Nothing gives one village a better start than another.
 spec fn State.is_equal_start(self) -> Bool {
   @mountain.works.is_empty() and every name: Name {
