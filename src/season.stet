@@ -53,7 +53,6 @@ pub proof fn only_winners_come_first(season: Season, scores: [Score], score: Sco
   claim outcome.winners.has(score.name)
     == (score.harvest > 0 and place(score.harvest, harvests) == 1)
 
-  // Nobody harvested more than the winners, and if there are any, somebody harvested that much.
+  // Nobody harvested more than the winners, so nobody is placed ahead of them.
   prove every other in harvests { other <= outcome.harvest }
-  prove if outcome.harvest > 0 { harvests.has(outcome.harvest) }
 }

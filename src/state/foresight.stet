@@ -36,7 +36,6 @@ pub fn foresight_holds(
   require today.season.last_descent is some(last) and last > today.mountain.descents
   claim if succeeds { result }
 
-  proof maps_go_by_entries()
   var later = copy today
   for done in 0..count {
     invariant identical(later.mountain, today.foreseen(done))
