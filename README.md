@@ -1,56 +1,81 @@
 # The Mountain Die
 
-A territory game on a TCP server. Every three minutes, a die the size of a barn tips its way down a mountain, and each field that it touches yields the face pressed into it. Villages dig chutes and raise banks to bring it their way with the six down, and spend the grain on more land. Whoever harvests most in a season wins it, and the next begins on clear land.
+The Mountain Die is a territory game for people who share a server and type to it a line at a time. Every three minutes, a die the size of a barn tips its way down a mountain, and each field that it touches yields as much grain as the face pressed into it. Each player runs a village. You dig chutes and raise banks to bring the die over your fields with the six down, and spend the grain on more land. Whoever harvests most in a season wins it, and the next begins on clear land.
 
-## Running it
+## Starting a server
 
     stet build
     tmp/main --listen 127.0.0.1:7777
 
-`--every 30s` changes the time between descents. `--season 20` changes the descents in a season from 100, and takes 1 to 10,000. A season that's under way keeps the length that it began with. The game is saved in `data`, or in the folder that `--data` names. Passwords are stored as hashes, but travel unencrypted.
+That address serves only your own machine. To let others play, listen on `0.0.0.0:7777`. Passwords are stored as hashes, but they travel unencrypted.
 
-One address may found 5 villages in any 24 hours, and a refused founding doesn't count. `--foundings 30` changes that number, as for a classroom, and takes 1 to 1,000. Whatever it is, an address gets 60 tries in an hour.
-
-### Limits
-
-- An address isn't a person. The allowance can't stop someone who has several addresses, or who comes back each day, and a restart resets the counts.
-- Each extra village brings one person 8 more labor, and a free field every season. With enough villages, they can take all the land.
-- People who share an address share its allowance, as they do behind one router or proxy, or in one IPv6 /48.
-- Someone who shares your address can keep your logins from there locked, by sending wrong passwords for your village.
-- On a private network, one address can fill the server.
-- A telnet client has to send plain lines, with no option bytes.
+- `--data games/ours` names the folder that the game is saved in, which is otherwise `data`.
+- `--every 30s` changes the time between descents from three minutes.
+- `--season 20` changes the descents in a season from 100, and takes 1 to 10,000. A season that's under way keeps the length that it began with.
+- `--foundings 30` changes how many villages one address may found in any 24 hours from 5, as for a classroom, and takes 1 to 1,000. A refused founding doesn't count. Whatever the number is, an address gets 60 tries in an hour.
 
 ## Playing
 
-Connect with any line-by-line client, such as `nc 127.0.0.1 7777`. Before a new game's first descent, try this:
+Connect with any line-by-line client, such as `nc 127.0.0.1 7777`. Here is a first turn in a new game, before its first descent. You type what follows each `> `, and only your countdowns will differ.
 
-    found ash tumbling-barn
-    claim H9
-    forecast
-    try dig F2 east, dig G2 east
-    try dig F2 east, dig G5 east
-    dig F2 east, dig G5 east
+```
+THE MOUNTAIN DIE
+A die the size of a barn waits on the ridge.
+Bring it over your fields, six side down.
+Begin with one of:  help  |  found NAME PASSWORD  |  login NAME PASSWORD
 
-The die was going to miss your field. The first plan would bring it there with a 2 down. The second turns it later, for a 6:
+> found ash tumbling-barn
+You founded ash.
+You have 0 grain and 8 labor, and have harvested 0 this season and 0 in all.
+Your fields: none yet. The first is free, as in: claim F8
+The die rolls in 2:59.
+Season 1 has 100 descents left.
 
-          E    F    G    H    I
-     1 |  .   @2    .    .    .
-     2 |  .   @1>  @3    .    .
-     3 |  .    .   @5    .    .
-     4 |  .    .   @4    .    .
-     5 |  .    .   @2>  @6    .
-     6 |  .    .    .   @3    .
-     7 |  .    .    .   @1    .
-     8 |  .    .    .   @4    .
-     9 |  .    .    .   @6*   .
+> claim H9
+You claimed H9, for free.
+The lookout expects 0 grain for you.
 
-You have 8 labor for each descent, and it pays to keep some back, since a rival can turn the die above you. `help` lists the commands, and `rules` says exactly how the die rolls and what land costs. Come back later with `login ash tumbling-barn`. A `login` or a `found` that doesn't succeed signs that connection out, so the orders after it are refused.
+> try dig F2 east, dig G5 east
+Suppose you dug F2 east, dug G5 east, for 4 labor.
+Descent 1 starts above column F, with 6 down, 2 to the south and 3 to the east.
+      A    B    C    D    E    F    G    H    I    J    K    L    M
+ 1 |  .    .    .    .    .   @2    .    .    .    .    .    .    .  |
+ 2 |  .    .    .    .    .   @1>  @3    .    .    .    .    .    .  |
+ 3 |  .    .    .    .    .    .   @5    .    .    .    .    .    .  |
+ 4 |  .    .    .    .    .    .   @4    .    .    .    .    .    .  |
+ 5 |  .    .    .    .    .    .   @2>  @6    .    .    .    .    .  |
+ 6 |  .    .    .    .    .    .    .   @3    .    .    .    .    .  |
+ 7 |  .    .    .    .    .    .    .   @1    .    .    .    .    .  |
+ 8 |  .    .    .    .    .    .    .   @4    .    .    .    .    .  |
+ 9 |  .    .    .    .    .    .    .   @6*   .    .    .    .    .  |
+10 |  .    .    .    .    .    .   @2   @3    .    .    .    .    .  |
+11 |  .    .    .    .    .    .   @1    .    .    .    .    .    .  |
+12 |  .    .    .    .    .    .   @5    .    .    .    .    .    .  |
+13 |  .    .    .    .    .    .   @6    .    .    .    .    .    .  |
+14 |  .    .    .    .    .    .   @2    .    .    .    .    .    .  |
+15 |  .    .    .    .    .   @4   @1    .    .    .    .    .    .  |
+16 |  .    .    .    .    .   @5    .    .    .    .    .    .    .  |
+@6 face down  * your field  a-z a rival's  ? deserted  < > v ^ chute  # bank
+Harvest: ash 6 (H9 6).
+The die rolls in 2:58.
+Season 1 has 100 descents left.
 
-A field is bought for many descents, so look further ahead first. `forecast +1` shows the descent after the coming one, and so on up to `forecast +12`, which with `forecast` covers every entry column. It's free, and visitors may use it. The lookout supposes that nobody gives an order: each descent in between crushes the works that it meets and leaves the die as it comes to rest. If the season ends in between, the map shows clear land, and nobody harvests.
+> dig F2 east, dig G5 east
+You dug F2 east, dug G5 east, for 4 labor.
+The lookout expects 6 grain for you.
+```
 
-Each reply ends with an empty line. A refusal begins with `No:`, and a fault in the server with `Error:`. Lines that begin with `* ` are news: rivals' orders, and each descent, tip by tip. If you fall over 100 events behind, a line says where you missed some. A mistyped first command or a wrong login ends the connection, with a line that begins `Goodbye:`.
+The die was going to miss your field at H9. `try` showed, at no cost, that two chutes would bring it there with the 6 down, and the last command dug them. Where you turn the die matters: `try dig F2 east, dig G2 east` would have brought it there with a 2.
 
-## Seasons
+You have 8 labor for each descent, and it pays to keep some back, since a rival can turn the die above you. `forecast` shows the coming descent, `help` lists the commands, and `rules` says exactly how the die rolls and what land costs. Come back later with `login ash tumbling-barn`. A `login` or a `found` that doesn't succeed signs that connection out, so the orders after it are refused.
+
+### Looking further ahead
+
+The die first enters at column F, and then five columns further east each time, wrapping around. A field is bought for many descents, so look further ahead first. `forecast +1` shows the descent after the coming one, and so on up to `forecast +12`, which with `forecast` covers every entry column. It's free, and you can use it without a village.
+
+The lookout supposes that nobody gives an order: each descent in between crushes the works that it meets and leaves the die as it comes to rest. If the season ends in between, the map shows clear land, and nobody harvests.
+
+### Seasons
 
 `status`, `forecast` and `try` say how many descents the season has left, counting the coming one. The last rolls and pays as any other. In that same instant:
 
@@ -63,6 +88,21 @@ Villages keep their names, passwords, wins and harvests in all, and stay signed 
 `villages` ranks by this season's harvest, and shows wins. `seasons` gives the results of the latest ten seasons that had a winner. `status` gives your place in the latest finished season in which you harvested, which is 1 more than the number of villages that harvested more.
 
 A game that was saved before there were seasons opens in season 1, with all that it had and a whole season's descents left. Its harvests so far count toward that season. The older server can't open it after that.
+
+### Reading what the server sends
+
+Each reply ends with an empty line. The reply to `rules` also has empty lines inside it, so a script that takes the first empty line for the end of that reply will be out of step from then on.
+
+A refusal begins with `No:`, and a fault in the server with `Error:`. Lines that begin with `* ` are news: rivals' orders, and each descent, tip by tip. If you fall over 100 events behind, a line says where you missed some. A mistyped first command or a wrong login ends the connection, with a line that begins `Goodbye:`.
+
+## Limits
+
+- An address isn't a person. The allowance can't stop someone who has several addresses, or who comes back each day, and a restart resets the counts.
+- Each extra village brings one person 8 more labor, and a free field every season. With enough villages, they can take all the land.
+- People who share an address share its allowance, as they do behind one router or proxy, or in one IPv6 /48.
+- Someone who shares your address can keep your logins from there locked, by sending wrong passwords for your village.
+- On a private network, one address can fill the server.
+- A telnet client has to send plain lines, with no option bytes.
 
 ## What's proved
 
