@@ -104,81 +104,36 @@ A refusal begins with `No:`, and a fault in the server with `Error:`. Lines that
 - On a private network, one address can fill the server.
 - A telnet client has to send plain lines, with no option bytes.
 
-## What's proved
+## What's proved, and what's only tested
 
-The die (src/die.stet, src/steering.stet and `is_descent` in src/mountain.stet):
+A proved rule holds for every input, within the bounds under "Where the proofs stop". A tested one has been tried on examples, generated games or simulated failures.
 
-- Opposite sides add up to seven, and each face follows from the one before by a tip to a neighboring plot.
-- It enters at column F, and five columns further east each time. Whatever is built, it reaches the valley.
-- Each turn is the one that `rules` calls for, from slope, momentum and the works still standing. A chute sends it its way if it can make that tip and no bank is there. It lands on a bank only on the plot where it enters, or if it has nowhere else to go.
-- It crushes the works on the plots that it lands on or strikes, and no others.
-- Each field that it touches pays once in a descent, with the first face pressed into it.
+**The die never cheats.** It's proved that opposite sides add up to seven, that each face follows from the one before by a tip, and that the die reaches the valley whatever is built. It enters at the column given above, turns just as `rules` says, and crushes only the works that it lands on or strikes.
 
-Every change that the server saves, including any that's added later (`State.rules` and src/changes.stet):
+**The forecast comes true.** It's proved that a descent never comes early or is put off, and that its path and faces are the forecast's unless the works change. If nobody gives an order, later descents also go as the lookout foresaw, even past a season's end, once the server has saved the season's length. It's only tested that the maps show what the lookout saw, that looking and `try` are free and change nothing, and that the die rolls on time, also after downtime.
 
-- Only a descent moves the die or its entry column. So the path and faces in a forecast hold until the works change.
-- A descent never comes before it's due, and is just what the lookout would have forecast. Each village harvests exactly what its fields yield.
-- Grain and score come only from a descent. So does labor, apart from a new village's first 8, and each descent brings it back to 8.
-- Between descents, works, fields, grain and labor change only by one village's orders, at their listed price, or by a founding that touches nobody else. Neither moves the next descent, and nothing puts it off.
-- A village that's still playing never loses a field before the season ends, and no change brings its desertion forward. No village is removed, or has its password changed.
-- Once a season's last descent is set, it never moves. That descent ends the season, in the same change, and nothing else does or clears the land or the grain.
-- The winners are just the villages that harvested most in the season, counting its last descent, and none if nobody harvested. Each gains one win, and only they have place 1.
-- Results, wins and places change only at a season's end. A result that has a winner goes at the head of the latest ten, and the earlier ones stay as they were.
-- Every village starts the next season with no grain, field or score and with 8 labor, on a mountain with no works. It keeps its harvest in all.
+**Your fields pay you.** It's proved that each field that the die touches pays its village once in a descent, with the first face pressed into it. Grain comes from nothing else. Each descent brings your labor back to 8, and nothing else adds to it.
 
-Orders, foundings and the timekeeper, which is the server's task that lets the die go (src/plan.stet, src/state.stet and src/timekeeper.stet):
+**You get what you pay for.** It's proved that orders are accepted just when each is allowed and you can pay for them all, and that they're then carried out at their listed price. You never pay for a bank where the next descent enters, or for a chute in the valley or off the map. It's only tested that a refused order costs nothing.
 
-- Orders are accepted just when each is allowed and the village can pay for them all. Each is then carried out at its listed price, and no other plot changes.
-- The village pays that total, and nobody else pays. It's then still playing, and not deserted, for 1,000 descents.
-- No village pays for a bank on the plot where the next descent enters, or for a chute that's in the valley or points off the map.
-- An order never changes what stands on the field of a rival who's still playing.
-- The saved game accepts any free name, up to 10,000 villages. Founding a village changes no other, and doesn't touch the mountain.
-- When the timekeeper finds a descent due, the die rolls once, and the next is set for an interval later. A descent is brought forward only if it's more than an interval away.
-- Each season gets the length that the timekeeper is running with when it begins.
-- The server saves nothing but orders, foundings and the timekeeper's changes (src/main.stet).
+**What's yours stays yours.** It's proved that between descents only your own orders spend your grain or labor. No rival can take or build on your fields within 1,000 descents of your last order, and no village is removed or has its password changed.
 
-Looking further ahead (src/foresight.stet):
+**Seasons are fair.** It's proved that a season ends with the descent that was set as its last, and that nothing else clears the land or the grain. The winners are just those who harvested most, a result never changes, and every village starts the next season equal. Places after the first, the order of tied winners, and ending a season with 10,000 villages are only tested.
 
-- If nobody gives an order, later descents leave the die, its entry column, the fields and the works just as the lookout foresaw them, however many seasons end on the way. This holds once the season's length is saved, which a server does as it starts.
-- Looking is free and changes nothing, but that is only tested. So is the map that's drawn from what the lookout foresaw.
+**Only you give your village's orders.** It's proved that a connection gives orders only for a village that it founded or logged in to, and that a login succeeds only if the password check in Stet's library does. A line that asks to sign in leaves the connection with no village but one that it opened. It's only tested which lines ask that, that a password opens its own village and no other, that it can't be the village's name, and that nothing a rival is sent depends on it. How long a reply takes isn't compared.
 
-Signing in (src/talk.stet, src/sign_in.stet and src/main.stet):
+**No address founds too many villages.** It's proved that a founding is saved only if the library's counts leave its address a try and a founding, and that it's then counted. It's only tested that this gives each address just its allowance, however many connections ask at once.
 
-- A connection gives orders only for a village that it has founded or logged in to, and a login succeeds only if the password check in Stet's library does.
-- Answering a line that asks to sign in leaves the connection with no village but one that this line opened. No other line signs it out, and an order counts only for the village that it then has. Telling which lines ask, and reading the name in them, is only tested.
-- A founding is saved only if, by the library's counts, the address has a try and a founding left. Once saved, it's counted.
-- A new village keeps the library's hash of the password that was given.
-- Only a login's check asks a village for its password's hash, which is private to src/village.stet.
+**You hear the news.** It's proved that each batch of news that's made for you has every event that it covers, apart from your own doings, or says that some was missed. Sending it, its order among the replies, and where that line stands are only tested.
 
-The news (src/news.stet):
-
-- Each batch that's made for a client has the news of every event that it covers, apart from the village's own doings, or says that some was missed. Its order, where that line stands, and sending it are only tested.
-- A client who's behind is caught up one descent at a time.
+**Crashes, races and crowds do no harm.** This is only tested. A crash or a bad disk doesn't lose a confirmed order, pay a harvest twice or end a season twice. Players who act at once can't get the same name, field or labor, and an order that races the die counts for just one descent. A full server has the memory for everyone that it let in.
 
 ### Where the proofs stop
 
-- They assume that the library's store works, and that the saved game began as a new one. Opening one from before seasons is only tested (test/old_game.sh).
+- They say what an order, a founding or a descent does. It's only tested that a typed command, or an option such as `--season`, leads to the right one.
+- They don't cover the words of a reply or of the news, the goodbyes, or the limits on passwords, lines and silence. Those are only tested too.
+- They assume that the library's store works, and that the saved game began as a new one. Opening one from before seasons is only tested.
 - They cover calls that return. Only the die's route is proved never to panic. A change that panics saves nothing.
-- The claims share the grid and its heights with the code, and the subtraction that gives a village's harvest this season.
-- They say what an order, a founding or a descent does. They don't say that a typed command, or an option such as `--season`, leads to the right one.
-- They don't cover the words of a reply or of the news. The claim on the news shares with the code which events are a village's own.
+- They share some things with the code, so a slip there would go unseen: the grid and its heights, the subtraction that gives a village's harvest this season, and which events are a village's own.
 
-## What's only tested
-
-- That the orders carried out are the ones that were typed, and that the options take effect.
-- That `forecast`, `forecast +N`, `try` and refused orders cost nothing and change nothing, and that looking makes no news.
-- Parsing, and what the maps, receipts, status, ranking, results and news say, including the descents that are left. Generated games on the server hold the status and the news to the receipts and the forecast's map.
-- That `forecast +N` draws the mountain that was foreseen for that descent. Generated games hold each of the 12 to the descent that then comes.
-- That replies and news come in the order of events, and that the lookout's last word before a descent is what it pays.
-- That missed news is announced once at each gap, and nowhere else.
-- That a reply says when it signs a connection out or hangs up, and that a byte-order mark at the start is ignored.
-- That a password opens its own village and no other, and that nothing a rival is sent depends on it. How long a reply takes isn't compared.
-- That a village's name can't be made its password.
-- The limits on passwords, lines, silence and tries at founding, and what a locked login is told.
-- That each address gets just its allowance in any 24 hours, however many connections ask at once, and that refused foundings don't count.
-- That a full server has the memory for everyone that it let in (test/full_house.sh).
-- That the timekeeper comes on time, also after downtime.
-- That players who act at once can't get the same name, field or labor, and that an order which races the die counts for just one descent.
-- That a crash or a bad disk doesn't lose a confirmed order, pay a harvest twice or end a season twice.
-- Places after the first, and that tied winners are in order of name.
-- That a season ends with 10,000 villages. slow/ten_thousand.sh tries that on the built server, outside the gate.
+`stet prove --list-claims` lists every claim, and AGENTS.md says where the code and its tests are.
