@@ -93,7 +93,7 @@ A game that was saved before there were seasons opens in season 1, with all that
 
 Each reply ends with an empty line. The reply to `rules` also has empty lines inside it, so a script that takes the first empty line for the end of that reply will be out of step from then on.
 
-A refusal begins with `No:`, and a fault in the server with `Error:`. Lines that begin with `* ` are news: rivals' orders, and each descent, tip by tip. If you fall over 100 events behind, a line says where you missed some. A mistyped first command or a wrong login ends the connection, with a line that begins `Goodbye:`.
+A refusal begins with `No:`, and a fault in the server with `Error:`. Lines that begin with `* ` are news: rivals' orders, and each descent, tip by tip. If you fall over 100 events behind, you miss the oldest, and get `* You missed some news. Look at the forecast again.` in their place. A mistyped first command or a wrong login ends the connection, with a line that begins `Goodbye:`.
 
 ## Limits
 
