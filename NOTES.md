@@ -15,7 +15,7 @@ None.
 9. A season's winners are just those who harvested most in it, counting its last descent, and a result never changes afterward.
 10. All villages start a new season equal: nothing from an earlier one gives grain, land, labor or a better price.
 11. Only my password opens my village, and nothing that another player is sent gives it away.
-12. My order counts only for the village that my connection's latest `found` or `login` named, and only if that succeeded. Any line with one of those as its first word counts, even if it can't be read or ends in `Error:`.
+12. My order counts only for the village that my connection's latest `found` or `login` named, and only if that succeeded. That means any line with one of them as its first word, even one that can't be read or ends in `Error:`.
 13. While the server runs, no address founds more than its allowance in any 24 hours, however many connections ask at once.
 14. While I'm connected, I get my news and replies in the order of events, or I'm told where some news is missing. I'm told once at each gap, even if it held only my own doings, and a reply in the middle makes two gaps.
 

@@ -108,9 +108,9 @@ A refusal begins with `No:`, and a fault in the server with `Error:`. Lines that
 
 A proved rule holds for every input, within the bounds under "Where the proofs stop". A tested one has been tried on examples, generated games or simulated failures.
 
-**The die never cheats.** It's proved that opposite sides add up to seven, that each face follows from the one before by a tip, and that the die reaches the valley whatever is built. It enters at the column given above, turns just as `rules` says, and crushes only the works that it lands on or strikes.
+**The die never cheats.** It's proved that opposite sides add up to seven, that each face follows from the one before by a tip, and that the die reaches the valley whatever is built. It enters at the column given above, turns just as `rules` says, and crushes the works that it lands on or strikes, and no others.
 
-**The forecast comes true.** It's proved that a descent never comes early or is put off, and that its path and faces are the forecast's unless the works change. If nobody gives an order, later descents also go as the lookout foresaw, even past a season's end, once the server has saved the season's length. It's only tested that the maps show what the lookout saw, that looking and `try` are free and change nothing, and that the die rolls on time, also after downtime.
+**The forecast comes true.** It's proved that a descent never comes before it's due, that no order puts it off, and that its path and faces are the forecast's unless the works change. If nobody gives an order, later descents also go as the lookout foresaw, even past a season's end, once the server has saved the season's length. It's only tested that the maps show what the lookout saw, that looking and `try` are free and change nothing, and that the die rolls on time, also after downtime.
 
 **Your fields pay you.** It's proved that each field that the die touches pays its village once in a descent, with the first face pressed into it. Grain comes from nothing else. Each descent brings your labor back to 8, and nothing else adds to it.
 
@@ -120,7 +120,7 @@ A proved rule holds for every input, within the bounds under "Where the proofs s
 
 **Seasons are fair.** It's proved that a season ends with the descent that was set as its last, and that nothing else clears the land or the grain. The winners are just those who harvested most, a result never changes, and every village starts the next season equal. Places after the first, the order of tied winners, and ending a season with 10,000 villages are only tested.
 
-**Only you give your village's orders.** It's proved that a connection gives orders only for a village that it founded or logged in to, and that a login succeeds only if the password check in Stet's library does. A line that asks to sign in leaves the connection with no village but one that it opened. It's only tested which lines ask that, that a password opens its own village and no other, that it can't be the village's name, and that nothing a rival is sent depends on it. How long a reply takes isn't compared.
+**Only you give your village's orders.** It's proved that a connection gives orders only for a village that it founded or logged in to, and that a login succeeds only if the password check in Stet's library does. It's also proved that a line which asks to sign in leaves the connection with no village but one that it opened. It's only tested that those lines are recognized, that a password opens its own village and no other, that it can't be the village's name, and that nothing a rival is sent depends on it. How long a reply takes isn't compared.
 
 **No address founds too many villages.** It's proved that a founding is saved only if the library's counts leave its address a try and a founding, and that it's then counted. It's only tested that this gives each address just its allowance, however many connections ask at once.
 

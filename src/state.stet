@@ -31,7 +31,7 @@ pub State is saved_state.Stored {
   // These are proved of every change that the server saves, including any that's added later.
   fn rules(before: State, after: State, edit tx: saved_state.Tx) {
     // Between descents the die waits, nobody gains, and the ground changes only by paid orders. A
-    // descent never comes early.
+    // descent never comes before it's due.
     proved require if after.mountain.descents == before.mountain.descents {
       die_has_waited(before, after)
         and nobody_has_gained(before, after)
